@@ -42,6 +42,11 @@ pub fn neighbor(cell: Cell, direction: Direction) -> Cell? {
   }
 }
 
+// The steps from one cell to another if no rock is in the way.
+pub fn open_distance(from: Cell, to: Cell) -> Int {
+  (column(from) - column(to)).abs() + (row(from) - row(to)).abs()
+}
+
 pub fn column_letter(x: Int) -> Char { Char(u8('A' + x)) }
 
 // A name such as "C4".

@@ -11,3 +11,22 @@ pub fn pool_with_rocks(names: Str) -> Pool {
   for name in names.words() { pool.is_water[at(name)] = false }
   pool
 }
+
+// A breadth-first search that shares no code with the game. Unreachable cells are left out.
+pub fn plain_distances(pool: Pool, from: Int) -> Map<Int, Int> {
+  var distances = Map.of_pairs([(from, 0)]), queue: List<Int> = [from], done = 0
+  while done < queue.size {
+    cell = queue[done]
+    done += 1
+    for (dx, dy) in [(0, -1), (0, 1), (-1, 0), (1, 0)] {
+      (x, y) = (cell % 15 + dx, cell / 15 + dy)
+      next = y * 15 + x
+      if 0 <= x < 15 and 0 <= y < 9 and pool.is_water[next] and not distances.has(next) {
+        distances[next] = distances[cell] + 1
+        queue.push(next)
+      }
+    }
+  }
+
+  distances
+}
