@@ -1,0 +1,135 @@
+// How a stroke's ripple spreads, and what the other fish feels of it.
+import ./fish { Stroke }
+import ./grid { Cell, Direction, neighbor }
+import ./pool { Distances, Pool, are_shortest, has_path, is_shortest }
+
+// A ripple spreads one cell in each beat.
+pub const beats_per_turn = 3
+
+pub type Strength = faint | weak | clear | strong | violent
+
+// A ripple weakens by one grade for each turn that it travels, until it's faint.
+pub table strength(stroke: Stroke, distance: Size) -> Strength {
+  :hard | 0..=3   => :violent
+  :hard | 4..=6   => :strong
+  :hard | 7..=9   => :clear
+  :hard | 10..=12 => :weak
+  :soft | 0..=3   => :clear
+  :soft | 4..=6   => :weak
+  _     | _       => :faint
+}
+
+pub table Bearing | dx: Int | dy: Int | text: Str {
+  north           | 0       | -1      | "north"
+  north_east      | 1       | -1      | "north-east"
+  east            | 1       | 0       | "east"
+  south_east      | 1       | 1       | "south-east"
+  south           | 0       | 1       | "south"
+  south_west      | -1      | 1       | "south-west"
+  west            | -1      | 0       | "west"
+  north_west      | -1      | -1      | "north-west"
+}
+
+// The side on which a ripple with these distances enters a cell, or none if it never enters it.
+// If it comes round a rock on two opposite sides at once, it's felt from the north or the west.
+pub fn bearing(distances: Distances, cell: Cell) -> Bearing? {
+  dx = if enters(distances, cell, :west) {
+    -1
+  } else if enters(distances, cell, :east) {
+    1
+  } else {
+    0
+  }
+
+  dy = if enters(distances, cell, :north) {
+    -1
+  } else if enters(distances, cell, :south) {
+    1
+  } else {
+    0
+  }
+
+  Bearing.all.first_where(each_one => each_one.dx == dx and each_one.dy == dy)
+}
+
+fn enters(distances: Distances, cell: Cell, side: Direction) -> Bool {
+  neighbor(cell, side) is some(before)
+    and distances[before] is some(nearer)
+    and distances[cell] == nearer + 1
+}
+
+// All that a fish learns from a ripple. `at` is where its own head was.
+pub data Feeling { at: Cell, from: Bearing, strength: Strength }
+
+// Its age is in beats.
+pub data Ripple { origin: Cell, stroke: Stroke, age: Size, distances: Distances }
+
+pub fn Ripple.is_at(self, cell: Cell) -> Bool { @distances[cell] == @age }
+
+pub data Arrival { ripple: Ripple, at: Cell }
+
+pub fn Arrival.feeling(self) -> Feeling {
+  from = bearing(@ripple.distances, @at) else panic("an arriving ripple comes from some side")
+  Feeling { at: @at, from, strength: strength(@ripple.stroke, @ripple.age) }
+}
+
+// The ripples that are on their way to one fish, oldest first. `listener` is that fish's head.
+pub type Inbound {
+  pub readonly pool: Pool,
+  pub readonly listener: Cell,
+  pub readonly ripples: List<Ripple>,
+}
+  claim @pool.is_water[@listener]
+  claim every ripple in @ripples { are_shortest(ripple.distances, @pool, ripple.origin) }
+
+  // No ripple is late: none that's still on its way has had the time to reach the fish.
+  claim every ripple in @ripples { not has_path(@pool, ripple.origin, @listener, ripple.age) }
+
+pub fn Inbound.new(pool: Pool, listener: Cell) -> Inbound {
+  proved require pool.is_water[listener]
+
+  Inbound { pool, listener, ripples: [] }
+}
+
+pub fn Inbound.add(edit self, origin: Cell, stroke: Stroke) {
+  proved require origin != @listener
+  claim @ripples
+    == old @ripples + [Ripple { origin, stroke, age: 0, distances: @pool.distances_from(origin) }]
+
+  @ripples.push(Ripple { origin, stroke, age: 0, distances: @pool.distances_from(origin) })
+}
+
+// One beat: each ripple spreads by a cell, and then the fish's head moves to `next`, which may be
+// where it is. It can meet a ripple in either cell, so it can't swim through one without feeling
+// it.
+pub fn Inbound.spread(edit self, next: Cell) -> List<Arrival> {
+  proved require next == @listener
+    or any way: Direction { @pool.water_beside(@listener, way) == next }
+
+  // A ripple arrives where the fish is, at the age of its shortest water path to there.
+  claim every arrival in result {
+    is_shortest(@pool, arrival.ripple.origin, arrival.at, arrival.ripple.age)
+      and (arrival.at == old @listener or arrival.at == next)
+  }
+
+  // Each ripple is a beat older, and has either arrived or is still on its way.
+  claim is_permutation(result.map(arrival => arrival.ripple) + @ripples, (old @ripples).map(older))
+  claim @listener == next
+
+  var arrivals = List<Arrival>(), remaining = List<Ripple>()
+  for waiting in @ripples {
+    ripple = older(waiting)
+    if ripple.is_at(@listener) {
+      arrivals.push(Arrival { ripple, at: @listener })
+    } else if ripple.is_at(next) {
+      arrivals.push(Arrival { ripple, at: next })
+    } else {
+      remaining.push(ripple)
+    }
+  }
+
+  (@ripples, @listener) = (remaining, next)
+  arrivals
+}
+
+fn older(ripple: Ripple) -> Ripple { Ripple { ..ripple, age: ripple.age + 1 } }
