@@ -1,0 +1,103 @@
+// What a fish learns in a turn. The screen and the computer are given nothing else.
+import ./fish { Fish, Move, Obstacle }
+import ./grid { Cell, Direction, cell_count, neighbor }
+import ./pool { Distances, Pool, has_path }
+import ./ripples { Feeling }
+
+// How far through the water a fish feels at the end of its move, given the momentum that it had.
+pub table reach(move: Move, has_momentum: Bool) -> Size {
+  :stroke(:hard, _) | _     => 3
+  :stroke(:soft, _) | _     => 2
+  :glide            | true  => 2
+  :glide            | false => 0
+  :still            | _     => 0
+}
+
+// Where the other fish lies. Its momentum can't be felt.
+pub data Sighting { head: Cell, tail: Cell }
+
+pub fn Sighting.of_fish(fish: Fish) -> Sighting { Sighting { head: fish.head, tail: fish.tail() } }
+
+pub data Surroundings { water: List<Cell>, rock: List<Cell>, other: Sighting? }
+
+pub data Report {
+  move: Move,
+  fish: Fish,
+  obstacle: Obstacle?,
+  feelings: List<Feeling>,
+  surroundings: Surroundings,
+}
+
+spec fn is_in_reach(pool: Pool, head: Cell, cell: Cell, range: Int) -> Bool {
+  range > 0 and has_path(pool, head, cell, range)
+}
+
+// What a fish with its head here feels. Two fish that have bumped always feel each other.
+pub fn feel_around(
+  pool: Pool,
+  head: Cell,
+  range: Size,
+  other: Fish,
+  has_bumped: Bool,
+) -> Surroundings {
+  // It feels the water that's in reach and the rock at that water's side, and nothing behind rock.
+  claim every cell in result.water { is_in_reach(pool, head, cell, range) }
+  claim every cell in result.rock {
+    not pool.is_water[cell] and any side: Direction {
+      neighbor(cell, side) is some(face) and has_path(pool, head, face, range - 1)
+    }
+  }
+
+  // It feels the other fish just when they've bumped, or that fish's head or tail is in reach.
+  claim (result.other is not none)
+    == (has_bumped
+      or is_in_reach(pool, head, other.head, range)
+      or is_in_reach(pool, head, other.tail(), range))
+  claim if result.other is some(seen) { seen.head == other.head and seen.tail == other.tail() }
+
+  distances = pool.distances_from(head)
+  var water = List<Cell>(), rock = List<Cell>()
+  for cell in 0..cell_count {
+    if range > 0 and is_within(distances, cell, range) { water.push(cell) }
+    if not pool.is_water[cell] and has_face_within(distances, cell, range - 1) { rock.push(cell) }
+  }
+
+  is_near = range > 0
+    and (is_within(distances, other.head, range) or is_within(distances, other.tail(), range))
+  Surroundings {
+    water,
+    rock,
+    other: if has_bumped or is_near { Sighting.of_fish(other) } else { none },
+  }
+}
+
+fn is_within(distances: Distances, cell: Cell, range: Int) -> Bool {
+  distances[cell] is some(steps) and steps <= range
+}
+
+fn has_face_within(distances: Distances, rock: Cell, range: Int) -> Bool {
+  Direction.all.any(
+    side => neighbor(rock, side) is some(face) and is_within(distances, face, range)
+  )
+}
+
+pub type Terrain = unknown | water | rock
+
+// What one fish remembers of the pool.
+pub type Chart { pub readonly terrain: [Terrain; cell_count] = [:unknown; cell_count] }
+
+pub fn Chart.new(fish: Fish) -> Chart {
+  var chart = Chart {}
+  chart.terrain[fish.head] = :water
+  chart.terrain[fish.tail()] = :water
+  chart
+}
+
+pub fn Chart.learn(edit self, report: Report) {
+  for cell in report.surroundings.water { @terrain[cell] = :water }
+  for cell in report.surroundings.rock { @terrain[cell] = :rock }
+  if report.surroundings.other is some(other) {
+    @terrain[other.head] = :water
+    @terrain[other.tail] = :water
+  }
+}
