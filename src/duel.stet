@@ -1,0 +1,119 @@
+// The true state of a duel, which neither fish can see, and the playing of one turn.
+import ./cave { Cave }
+import ./fish { Fish, Move, Swimmer, is_one_beat_on, swim_beat }
+import ./pool { Pool }
+import ./ripples { Feeling, Inbound, beats_per_turn }
+import ./senses { Report, feel_around, reach }
+
+pub type Ending = player_tags | computer_tags | both_tag
+
+pub data Positions { player: Fish, computer: Fish }
+
+pub table ending_of(player_tags: Bool, computer_tags: Bool) -> Ending? {
+  true  | true  => :both_tag
+  true  | false => :player_tags
+  false | true  => :computer_tags
+  false | false => none
+}
+
+// `beats` has where the fish were after each beat. A tag cuts the turn short.
+pub data Turn { player: Report, computer: Report, beats: List<Positions>, ending: Ending? }
+
+// One fish, and the other's ripples that it has yet to feel.
+pub type Side { pub readonly fish: Fish, pub readonly inbound: Inbound }
+  claim @inbound.listener == @fish.head and @fish.is_in_water(@inbound.pool)
+
+pub type Duel { pub readonly pool: Pool, pub readonly player: Side, pub readonly computer: Side }
+  claim @player.inbound.pool == @pool and @computer.inbound.pool == @pool
+  claim @player.fish.head != @computer.fish.head
+
+  // Neither fish is ever in rock.
+  claim @player.fish.is_in_water(@pool) and @computer.fish.is_in_water(@pool)
+
+pub fn Duel.new(cave: Cave) -> Duel {
+  require cave.player.is_in_water(cave.pool), cave.computer.is_in_water(cave.pool)
+  require cave.player.head != cave.computer.head
+
+  Duel {
+    pool: cave.pool,
+    player: Side { fish: cave.player, inbound: Inbound(cave.pool, cave.player.head) },
+    computer: Side { fish: cave.computer, inbound: Inbound(cave.pool, cave.computer.head) },
+  }
+}
+
+spec fn ripples_made(move: Move) -> Int {
+  if move is :stroke(_, _) { 1 } else { 0 }
+}
+
+// Both fish move at once.
+pub fn Duel.play(edit self, player_move: Move, computer_move: Move) -> Turn {
+  // A stroke makes one ripple, and a glide or keeping still makes none. A ripple is either felt,
+  // once, or is still on its way.
+  claim result.computer.feelings.size + @computer.inbound.ripples.size
+    == old @computer.inbound.ripples.size + ripples_made(player_move)
+  claim result.player.feelings.size + @player.inbound.ripples.size
+    == old @player.inbound.ripples.size + ripples_made(computer_move)
+
+  // A fish that keeps still feels neither water nor rock.
+  claim if player_move is :still { is_blind(result.player) }
+  claim if computer_move is :still { is_blind(result.computer) }
+  claim @pool == old @pool
+
+  var player = Progress(@player, player_move), computer = Progress(@computer, computer_move)
+  if player_move is :stroke(stroke, _) { computer.inbound.add(@player.fish.head, stroke) }
+  if computer_move is :stroke(stroke, _) { player.inbound.add(@computer.fish.head, stroke) }
+
+  var beats = List<Positions>(), ending: Ending? = none
+  while beats.size < beats_per_turn and ending is none {
+    (one, other) = swim_beat(@pool, player.swimmer, computer.swimmer)
+    player.advance(one)
+    computer.advance(other)
+    beats.push(Positions { player: one.fish, computer: other.fish })
+    ending = ending_of(one.fish.tags(other.fish), other.fish.tags(one.fish))
+  }
+
+  turn = Turn {
+    player: player.report(computer.swimmer.fish),
+    computer: computer.report(player.swimmer.fish),
+    beats,
+    ending,
+  }
+
+  (@player, @computer) = (player.side(), computer.side())
+  turn
+}
+
+spec fn is_blind(report: Report) -> Bool {
+  report.surroundings.water.is_empty() and report.surroundings.rock.is_empty()
+}
+
+// A side during a turn.
+type Progress {
+  move: Move,
+  range: Size,
+  swimmer: Swimmer,
+  inbound: Inbound,
+  feelings: List<Feeling>,
+}
+  claim @inbound.listener == @swimmer.fish.head and @swimmer.fish.is_in_water(@inbound.pool)
+
+fn Progress.new(side: Side, move: Move) -> Progress {
+  range = reach(move, side.fish.momentum > 0)
+  Progress { move, range, swimmer: side.fish.begin(move), inbound: side.inbound, feelings: [] }
+}
+
+fn Progress.advance(edit self, next: Swimmer) {
+  proved require is_one_beat_on(@swimmer.fish, next.fish) and next.fish.is_in_water(@inbound.pool)
+  claim @feelings.size + @inbound.ripples.size == old @feelings.size + old @inbound.ripples.size
+
+  @swimmer = next
+  @feelings += @inbound.spread(next.fish.head).map(arrival => arrival.feeling())
+}
+
+fn Progress.report(self, other: Fish) -> Report {
+  Swimmer { fish, obstacle, .. } = @swimmer
+  surroundings = feel_around(@inbound.pool, fish.head, @range, other, obstacle is some(:fish))
+  Report { move: @move, fish, obstacle, feelings: @feelings, surroundings }
+}
+
+fn Progress.side(self) -> Side { Side { fish: @swimmer.fish, inbound: @inbound } }
