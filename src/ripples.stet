@@ -30,26 +30,12 @@ pub table Bearing | dx: Int | dy: Int | text: Str {
   north_west      | -1      | -1      | "north-west"
 }
 
-// The side on which a ripple with these distances enters a cell, or none if it never enters it.
-// If it comes round a rock on two opposite sides at once, it's felt from the north or the west.
-pub fn bearing(distances: Distances, cell: Cell) -> Bearing? {
-  dx = if enters(distances, cell, :west) {
-    -1
-  } else if enters(distances, cell, :east) {
-    1
-  } else {
-    0
-  }
-
-  dy = if enters(distances, cell, :north) {
-    -1
-  } else if enters(distances, cell, :south) {
-    1
-  } else {
-    0
-  }
-
-  Bearing.all.first_where(each_one => each_one.dx == dx and each_one.dy == dy)
+// Where a ripple is felt from, given the sides on which it enters a cell. If it comes round a rock
+// on two opposite sides at once, the north or the west wins.
+pub fn bearing(enters_on: fn(Direction) -> Bool) -> Bearing? {
+  dx = if enters_on(:west) { -1 } else if enters_on(:east) { 1 } else { 0 }
+  dy = if enters_on(:north) { -1 } else if enters_on(:south) { 1 } else { 0 }
+  Bearing.all.first_where(point => point.dx == dx and point.dy == dy)
 }
 
 fn enters(distances: Distances, cell: Cell, side: Direction) -> Bool {
@@ -69,7 +55,8 @@ pub fn Ripple.is_at(self, cell: Cell) -> Bool { @distances[cell] == @age }
 pub data Arrival { ripple: Ripple, at: Cell }
 
 pub fn Arrival.feeling(self) -> Feeling {
-  from = bearing(@ripple.distances, @at) else panic("an arriving ripple comes from some side")
+  from = bearing(side => enters(@ripple.distances, @at, side))
+    else panic("an arriving ripple comes from some side")
   Feeling { at: @at, from, strength: strength(@ripple.stroke, @ripple.age) }
 }
 

@@ -101,3 +101,10 @@ pub fn Chart.learn(edit self, report: Report) {
     @terrain[other.tail] = :water
   }
 }
+
+// The pool as it would be if all that hasn't been felt were water.
+pub fn Chart.open_pool(self) -> Pool {
+  var pool = Pool {}
+  for cell, terrain in @terrain { pool.is_water[cell] = terrain != :rock }
+  pool
+}

@@ -1,0 +1,263 @@
+// The computer's probability map of where the other fish is. It's worked out from reports alone.
+//
+// A ripple is old news, so it can't just be laid over the present map. But every stroke is felt in
+// the end, and in the order that they were made, since a ripple outruns a fish. So each new ripple
+// is from the first stroke that isn't yet accounted for, and we go back over the last few turns to
+// find when and where that may have been.
+import ./cave { min_starting_distance, resting_places }
+import ./fish { Fish, Move, Stroke }
+import ./grid { Cell, Direction, cell_count, open_distance }
+import ./pool { Distances, Pool }
+import ./ripples { Bearing, Feeling, bearing, beats_per_turn, strength }
+import ./senses { Chart, Report, Sighting }
+
+// Enough for a ripple that comes 30 cells.
+const turns_remembered = 10
+
+// The chance that a fish is stopped short by something that isn't on our chart.
+const surprise_chance = 0.03
+
+// How much less often a fish swims at rock than at water.
+const clumsiness = 0.15
+
+const poses: List<Fish> =
+  resting_places(Pool {}).flat_map(fish => [0, 1, 2].map(momentum => Fish { ..fish, momentum }))
+
+// A weight for each pose, at its `slot`.
+type Weights = List<F64>
+
+fn slot(fish: Fish) -> Int { (fish.head * 4 + Int(fish.heading)) * 3 + fish.momentum }
+fn no_weights() -> Weights { List.filled(cell_count * 4 * 3, 0.0) }
+
+fn even_weights(is_possible: fn(Fish) -> Bool) -> Weights {
+  var weights = no_weights()
+  for fish in poses {
+    if is_possible(fish) { weights[slot(fish)] = 1.0 }
+  }
+
+  weights
+}
+
+pub data Guess { fish: Fish, chance: F64 }
+
+pub type Belief {
+  pub readonly chart: Chart,
+  way_chances: List<List<F64>> = way_chances_in(Pool {}),
+
+  // The last few turns, oldest first.
+  reports: List<Report>,
+
+  // Where the other fish was before each of those turns, and after the last one, supposing that
+  // it had by then made just the strokes that we've felt.
+  settled: List<Weights>,
+
+  // Where it is now. These add up to 1.
+  chances: Weights,
+
+  // How often it has been making strokes lately.
+  stroke_rate: F64 = 0.5,
+}
+
+pub fn Belief.new(own: Fish) -> Belief {
+  start = even_weights(fish => {
+    fish.momentum == 0 and open_distance(fish.head, own.head) >= min_starting_distance
+  })
+
+  var belief = Belief { chart: Chart(own), reports: [], settled: [start], chances: start }
+  belief.normalize()
+  belief
+}
+
+pub fn Belief.guesses(self) -> List<Guess> {
+  poses
+    .map(fish => Guess { fish, chance: @chances[slot(fish)] })
+    .filter(guess => guess.chance > 0.0)
+}
+
+// For each cell, the chance that the other fish's head is there.
+pub fn Belief.map(self) -> List<F64> {
+  var map = List.filled(cell_count, 0.0)
+  for guess in @guesses() { map[guess.fish.head] += guess.chance }
+  map
+}
+
+// How likely the other fish is to make this move, if its head is in this cell.
+pub fn Belief.move_chance(self, head: Cell, move: Move) -> F64 {
+  match move {
+    :stroke(_, way) => @stroke_rate * 0.5 * @way_chances[head][Int(way)]
+    :glide => (1.0 - @stroke_rate) * 0.7
+    :still => (1.0 - @stroke_rate) * 0.3
+  }
+}
+
+// For each cell, how a fish's strokes from there are shared among the four directions.
+fn way_chances_in(pool: Pool) -> List<List<F64>> {
+  List.filled_by(cell_count, cell => {
+    weights =
+      Direction.all.map(way => if pool.water_beside(cell, way) is none { clumsiness } else { 1.0 })
+    weights.map(weight => weight / weights.sum())
+  })
+}
+
+pub fn Belief.learn(edit self, report: Report) {
+  @chart.learn(report)
+  @stroke_rate = 0.85 * @stroke_rate + 0.15 * if report.feelings.is_empty() { 0.1 } else { 0.9 }
+  pool = @chart.open_pool()
+  @way_chances = way_chances_in(pool)
+
+  @settled.push(@after_turn(pool, report, @settled[@reports.size], no_weights(), (_, _) => 0.0))
+  @reports.push(report)
+  if @reports.size > turns_remembered {
+    @reports.remove(0)
+    @settled.remove(0)
+  }
+
+  for feeling in report.feelings { @account_for(pool, feeling) }
+  @chances = @with_unfelt_strokes(pool, report.fish.head)
+  if @chances.sum() == 0.0 { @start_again(pool) }
+  @normalize()
+}
+
+// Moves `settled` on by the stroke that made this ripple.
+fn Belief.account_for(edit self, pool: Pool, feeling: Feeling) {
+  distances = pool.distances_from(feeling.at)
+  bearings = bearings_at(pool, feeling.at, distances)
+  var settled: List<Weights> = [no_weights()]
+  for turn, report in @reports {
+    // The ripple of a stroke in that turn has come this far, or up to two cells less.
+    farthest = beats_per_turn * (@reports.size - turn)
+    settled.push(@after_turn(pool, report, settled[turn], @settled[turn], (origin, stroke) => {
+      distance = distances[origin] else return 0.0
+      if distance > farthest or strength(stroke, farthest) != feeling.strength { return 0.0 }
+      detour_chance(farthest - beats_per_turn + 1 - distance)
+        * bearing_fit(bearings[origin], feeling.from)
+    }))
+  }
+
+  @settled = settled
+}
+
+// Where the fish is now, allowing for strokes whose ripples are still on their way.
+fn Belief.with_unfelt_strokes(self, pool: Pool, own_head: Cell) -> Weights {
+  distances = pool.distances_from(own_head)
+  var unfelt = no_weights()
+  for turn, report in @reports {
+    farthest = beats_per_turn * (@reports.size - turn)
+    unfelt = @after_turn(pool, report, unfelt, added(unfelt, @settled[turn]), (origin, _) => {
+      distances[origin].map(distance => detour_chance(farthest + 1 - distance)) else 0.0
+    })
+  }
+
+  added(unfelt, @settled[@reports.size])
+}
+
+// Where the fish may be after a turn in which it either coasted from `coasting`, or made a stroke
+// from `stroking`. `fit` says how well a stroke from a cell agrees with the ripples that we've
+// felt.
+fn Belief.after_turn(
+  self,
+  pool: Pool,
+  report: Report,
+  coasting: Weights,
+  stroking: Weights,
+  fit: fn(Cell, Stroke) -> F64,
+) -> Weights {
+  var weights = no_weights()
+  for fish in poses {
+    for move in [Move.glide, :still] {
+      add_move(edit weights, pool, fish, move, coasting[slot(fish)] * @move_chance(fish.head, move))
+    }
+
+    if stroking[slot(fish)] == 0.0 { continue }
+    for stroke in Stroke.all {
+      weight = stroking[slot(fish)] * fit(fish.head, stroke)
+      for way in Direction.all {
+        move = Move.stroke(stroke, way)
+        add_move(edit weights, pool, fish, move, weight * @move_chance(fish.head, move))
+      }
+    }
+  }
+
+  for fish in poses {
+    if weights[slot(fish)] > 0.0 and not could_be(fish, pool, report) { weights[slot(fish)] = 0.0 }
+  }
+
+  weights
+}
+
+// Shares a weight among the poses that a move may end in.
+fn add_move(edit weights: Weights, pool: Pool, fish: Fish, move: Move, weight: F64) {
+  if weight == 0.0 { return }
+  var swimmer = fish.begin(move), left = weight
+  while swimmer.cells_left > 0 {
+    weights[slot(swimmer.stopped_by(:rock).fish)] += left * surprise_chance
+    left *= 1.0 - surprise_chance
+    swimmer = swimmer.advanced(pool)
+  }
+
+  weights[slot(swimmer.fish)] += left
+}
+
+// Whether the other fish could have lain like this at the end of the reported turn.
+fn could_be(fish: Fish, pool: Pool, report: Report) -> Bool {
+  around = report.surroundings
+  if around.other is some(sighting) { return sighting == Sighting.of_fish(fish) }
+  fish.is_in_water(pool)
+    and fish.head != report.fish.head
+    and not around.water.has(fish.head)
+    and not around.water.has(fish.tail())
+}
+
+// The chance that rocks we haven't felt make a path at least this many cells longer.
+table detour_chance(extra_cells: Int) -> F64 {
+  1..=2  => 0.25
+  3..=4  => 0.05
+  5..=6  => 0.01
+  7..=30 => 0.001
+  else   => 1.0
+}
+
+// For each cell, the side on which a ripple from there would be felt at `listener`.
+fn bearings_at(pool: Pool, listener: Cell, distances: Distances) -> List<Bearing?> {
+  from_side = Direction.all.map(side => {
+    pool.water_beside(listener, side).map(beside => pool.distances_from(beside))
+  })
+
+  List.filled_by(cell_count, origin => bearing(side => {
+    from_side[Int(side)] is some(nearer)
+      and nearer[origin] is some(steps)
+      and distances[origin] == steps + 1
+  }))
+}
+
+// Rocks that we haven't felt can bend a ripple, usually by no more than one point of the compass.
+fn bearing_fit(expected: Bearing?, felt: Bearing) -> F64 {
+  point = expected else return 0.0
+  match (point.dx - felt.dx).abs() + (point.dy - felt.dy).abs() {
+    0 => 1.0
+    1 => 0.2
+    else => 0.02
+  }
+}
+
+// Nothing fits, as when a ripple was older than our memory. Keeps only what was felt nearby.
+fn Belief.start_again(edit self, pool: Pool) {
+  @settled = [even_weights(fish => fish.is_in_water(pool))]
+  for report in @reports {
+    @settled.push(even_weights(fish => could_be(fish, pool, report)))
+  }
+
+  @chances = @settled[@reports.size]
+}
+
+fn Belief.normalize(edit self) {
+  total = @chances.sum()
+  for edit chance in @chances { chance /= total }
+  for edit weights in @settled {
+    for edit weight in weights { weight /= total }
+  }
+}
+
+fn added(one: Weights, other: Weights) -> Weights {
+  List.filled_by(one.size, at => one[at] + other[at])
+}
