@@ -43,7 +43,7 @@ test "when nothing that it believed fits, it starts again from what it feels" {
   var belief = Belief(listener)
   other = Sighting { head: at("C5"), tail: at("D5") }
   surroundings = Surroundings { water: [], rock: [], other }
-  belief.learn(Report { move: :still, fish: listener, obstacle: :fish, feelings: [], surroundings })
+  belief.learn(Report { move: :still, fish: listener, obstacle: :head, feelings: [], surroundings })
   expect belief.map()[at("C5")] > 0.999
 }
 

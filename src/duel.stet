@@ -25,14 +25,14 @@ pub type Side { pub readonly fish: Fish, pub readonly inbound: Inbound }
 
 pub type Duel { pub readonly pool: Pool, pub readonly player: Side, pub readonly computer: Side }
   claim @player.inbound.pool == @pool and @computer.inbound.pool == @pool
-  claim @player.fish.head != @computer.fish.head
+  claim @player.fish.is_clear_of(@computer.fish)
 
   // Neither fish is ever in rock.
   claim @player.fish.is_in_water(@pool) and @computer.fish.is_in_water(@pool)
 
 pub fn Duel.new(cave: Cave) -> Duel {
   require cave.player.is_in_water(cave.pool), cave.computer.is_in_water(cave.pool)
-  require cave.player.head != cave.computer.head
+  require cave.player.is_clear_of(cave.computer)
 
   Duel {
     pool: cave.pool,
@@ -69,7 +69,7 @@ pub fn Duel.play(edit self, player_move: Move, computer_move: Move) -> Turn {
     player.advance(one)
     computer.advance(other)
     beats.push(Positions { player: one.fish, computer: other.fish })
-    ending = ending_of(one.fish.tags(other.fish), other.fish.tags(one.fish))
+    ending = ending_of(one.has_tagged(), other.has_tagged())
   }
 
   turn = Turn {
@@ -111,8 +111,8 @@ fn Progress.advance(edit self, next: Swimmer) {
 }
 
 fn Progress.report(self, other: Fish) -> Report {
-  Swimmer { fish, obstacle, .. } = @swimmer
-  surroundings = feel_around(@inbound.pool, fish.head, @range, other, obstacle is some(:fish))
+  Swimmer { fish, obstacle, has_touched, .. } = @swimmer
+  surroundings = feel_around(@inbound.pool, fish.head, @range, other, has_touched)
   Report { move: @move, fish, obstacle, feelings: @feelings, surroundings }
 }
 

@@ -33,23 +33,33 @@ test "a tag ends the turn at once, even halfway through a hard stroke" {
   prey = Fish { head: at("D5"), heading: :east }
   var duel = duel_between(chaser, prey)
   turn = duel.play(:stroke(:hard, :north), :still)
-  expect turn.ending == :player_tags and turn.player.fish.head == at("C5")
+  expect turn.ending == :player_tags and turn.beats.size == 1
 
   duel = duel_between(prey, chaser)
   expect duel.play(:still, :stroke(:soft, :north)).ending == :computer_tags
 }
 
-test "a tail that moves away in the same beat isn't caught" {
+test "a tail that has moved on by the second beat isn't caught" {
+  chaser = Fish { head: at("C7"), heading: :north }
+  prey = Fish { head: at("D5"), heading: :east }
+  var duel = duel_between(chaser, prey)
+  expect duel.play(:stroke(:hard, :north), :stroke(:soft, :east)).ending is none
+
+  duel = duel_between(chaser, prey)
+  expect duel.play(:stroke(:hard, :north), :still).ending == :player_tags
+}
+
+test "two fish can tag each other at once" {
   var duel =
-    duel_between(Fish { head: at("C6"), heading: :north }, Fish { head: at("D5"), heading: :east })
-  expect duel.play(:stroke(:soft, :north), :stroke(:soft, :east)).ending is none
+    duel_between(Fish { head: at("C6"), heading: :west }, Fish { head: at("D5"), heading: :east })
+  expect duel.play(:stroke(:soft, :north), :stroke(:soft, :south)).ending == :both_tag
 }
 
 test "a still fish feels the fish that bumps it" {
   var duel =
     duel_between(Fish { head: at("B5"), heading: :east }, Fish { head: at("D5"), heading: :west })
   turn = duel.play(:stroke(:hard, :east), :still)
-  expect turn.computer.obstacle == :fish and turn.computer.surroundings.other?.head == at("C5")
+  expect turn.player.obstacle == :head and turn.computer.surroundings.other?.head == at("C5")
 }
 
 // What one fish should feel in each turn, worked out afterwards from the other's strokes and its

@@ -17,7 +17,9 @@ pub fn Fish.is_in_water(self, pool: Pool) -> Bool {
   pool.is_water[@head] and pool.is_water[@tail()]
 }
 
-pub fn Fish.tags(self, other: Fish) -> Bool { @head == other.tail() }
+pub fn Fish.is_clear_of(self, other: Fish) -> Bool {
+  [@head, @tail()].all(cell => cell != other.head and cell != other.tail())
+}
 
 pub table Stroke | cells: Size | momentum: Momentum {
   hard           | 2           | 2
@@ -30,10 +32,17 @@ pub const all_moves: List<Move> = Stroke.all.flat_map(
   stroke => Direction.all.map(way => Move.stroke(stroke, way))
 ) + [:glide, :still]
 
-pub type Obstacle = rock | fish
+// What can stop a fish. To meet the other's `head` is a bump, and to meet its `tail` is a tag.
+pub type Obstacle = rock | head | tail
 
 // A fish partway through its move.
-pub data Swimmer { fish: Fish, direction: Direction, cells_left: Size, obstacle: Obstacle? = none }
+pub data Swimmer {
+  fish: Fish,
+  direction: Direction,
+  cells_left: Size,
+  obstacle: Obstacle? = none,
+  has_touched: Bool = false,
+}
 
 pub fn Fish.begin(self, move: Move) -> Swimmer {
   (direction, cells_left, momentum) = match move {
@@ -45,10 +54,11 @@ pub fn Fish.begin(self, move: Move) -> Swimmer {
   Swimmer { fish: Fish { ..self, momentum }, direction, cells_left }
 }
 
-// Where its head will be after this beat, if the other fish isn't in the way.
-fn Swimmer.target(self, pool: Pool) -> Cell {
-  if @cells_left == 0 { return @fish.head }
-  pool.water_beside(@fish.head, @direction) else @fish.head
+pub fn Swimmer.has_tagged(self) -> Bool { @obstacle is some(:tail) }
+
+// The cell that it swims at in this beat, if it's moving.
+pub fn Swimmer.target(self) -> Cell? {
+  if @cells_left == 0 { none } else { neighbor(@fish.head, @direction) }
 }
 
 pub fn Swimmer.stopped_by(self, obstacle: Obstacle) -> Swimmer {
@@ -62,10 +72,29 @@ pub fn Swimmer.advanced(self, pool: Pool) -> Swimmer {
   Swimmer { ..self, fish: Fish { ..@fish, head, heading: @direction }, cells_left: @cells_left - 1 }
 }
 
-// Two heads can't share a cell, or pass through each other.
-fn collide(pool: Pool, one: Swimmer, other: Swimmer) -> Bool {
-  one.target(pool) == other.target(pool)
-    or (one.target(pool) == other.fish.head and other.target(pool) == one.fish.head)
+// What part of the other fish it runs into in this beat. Two heads that make for one cell bump.
+fn Swimmer.meets(self, pool: Pool, other: Swimmer) -> Obstacle? {
+  cell = try @target()
+  if cell == other.fish.tail() { return :tail }
+  if cell == other.fish.head or (pool.is_water[cell] and cell == other.target()) {
+    :head
+  } else {
+    none
+  }
+}
+
+// A fish that's tagged doesn't get away, but one that's bumped swims on.
+fn Swimmer.after_beat(self, pool: Pool, other: Swimmer) -> Swimmer {
+  (meets, is_met) = (@meets(pool, other), other.meets(pool, self))
+  next = if meets is some(part) {
+    @stopped_by(part)
+  } else if is_met is some(:tail) {
+    self
+  } else {
+    @advanced(pool)
+  }
+
+  Swimmer { ..next, has_touched: @has_touched or meets is not none or is_met is not none }
 }
 
 // The fish is where it was, or has moved one cell and left its tail where its head had been.
@@ -76,14 +105,16 @@ pub spec fn is_one_beat_on(before: Fish, after: Fish) -> Bool {
 
 // One beat of swimming for both fish at once.
 pub fn swim_beat(pool: Pool, one: Swimmer, other: Swimmer) -> (Swimmer, Swimmer) {
-  // No fish jumps, enters rock or ends up with its head in the same cell as the other's.
+  // No fish jumps, enters rock or comes to share a cell with the other.
   claim is_one_beat_on(one.fish, result.0.fish) and is_one_beat_on(other.fish, result.1.fish)
   claim if one.fish.is_in_water(pool) { result.0.fish.is_in_water(pool) }
   claim if other.fish.is_in_water(pool) { result.1.fish.is_in_water(pool) }
-  claim if one.fish.head != other.fish.head { result.0.fish.head != result.1.fish.head }
+  claim if one.fish.is_clear_of(other.fish) { result.0.fish.is_clear_of(result.1.fish) }
 
-  if collide(pool, one, other) { return (one.stopped_by(:fish), other.stopped_by(:fish)) }
-  (one.advanced(pool), other.advanced(pool))
+  // A fish tags just when it swims at the cell where the other's tail is.
+  claim if not one.has_tagged() { result.0.has_tagged() == (one.target() == other.fish.tail()) }
+
+  (one.after_beat(pool, other), other.after_beat(pool, one))
 }
 
 // Neither fish has an advantage from being the first.

@@ -41,15 +41,30 @@ test "fish that meet head on both stop" {
   (one, two) =
     swim_beat(Pool {}, start.begin(:stroke(:hard, :east)), other.begin(:stroke(:soft, :west)))
   expect one.fish == start and two.fish == other
-  expect one.obstacle == :fish and two.obstacle == :fish
+  expect one.obstacle == :head and two.obstacle == :head
 }
 
-test "swimming at a head catches the tail only if that fish moves on" {
+test "a fish can't be pinned by bumping its head" {
   prey = Fish { head: at("D5"), heading: :north }
-  lunge = start.begin(:stroke(:soft, :east))
-  (hunter, fled) = swim_beat(Pool {}, lunge, prey.begin(:stroke(:soft, :north)))
-  expect hunter.fish.tags(fled.fish) and not fled.fish.tags(hunter.fish)
+  (one, other) =
+    swim_beat(Pool {}, start.begin(:stroke(:soft, :east)), prey.begin(:stroke(:soft, :north)))
+  expect one.obstacle == :head and one.fish == start
+  expect other.obstacle is none and other.fish.head == at("D4")
+  expect one.has_touched and other.has_touched
+}
 
-  (bumped, stayed) = swim_beat(Pool {}, lunge, prey.begin(:still))
-  expect bumped.obstacle == :fish and not bumped.fish.tags(stayed.fish)
+test "swimming at a tail tags it, whatever the other fish does" {
+  prey = Fish { head: at("D4"), heading: :north }
+  (one, other) = swim_beat(Pool {}, start.begin(:stroke(:soft, :east)), prey.begin(each(all_moves)))
+  expect one.has_tagged() and not other.has_tagged()
+}
+
+test "two fish that swim at the same rock don't bump each other" {
+  other = Fish { head: at("E5"), heading: :west }
+  (one, two) = swim_beat(
+    pool_with_rocks("D5"),
+    start.begin(:stroke(:soft, :east)),
+    other.begin(:stroke(:soft, :west)),
+  )
+  expect one.obstacle == :rock and two.obstacle == :rock
 }

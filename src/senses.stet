@@ -32,13 +32,13 @@ spec fn is_in_reach(pool: Pool, head: Cell, cell: Cell, range: Int) -> Bool {
   range > 0 and has_path(pool, head, cell, range)
 }
 
-// What a fish with its head here feels. Two fish that have bumped always feel each other.
+// What a fish with its head here feels. Two fish that have touched always feel each other.
 pub fn feel_around(
   pool: Pool,
   head: Cell,
   range: Size,
   other: Fish,
-  has_bumped: Bool,
+  has_touched: Bool,
 ) -> Surroundings {
   // It feels the water that's in reach and the rock at that water's side, and nothing behind rock.
   claim every cell in result.water { is_in_reach(pool, head, cell, range) }
@@ -48,9 +48,9 @@ pub fn feel_around(
     }
   }
 
-  // It feels the other fish just when they've bumped, or that fish's head or tail is in reach.
+  // It feels the other fish just when they've touched, or that fish's head or tail is in reach.
   claim (result.other is not none)
-    == (has_bumped
+    == (has_touched
       or is_in_reach(pool, head, other.head, range)
       or is_in_reach(pool, head, other.tail(), range))
   claim if result.other is some(seen) { seen.head == other.head and seen.tail == other.tail() }
@@ -67,7 +67,7 @@ pub fn feel_around(
   Surroundings {
     water,
     rock,
-    other: if has_bumped or is_near { Sighting.of_fish(other) } else { none },
+    other: if has_touched or is_near { Sighting.of_fish(other) } else { none },
   }
 }
 
