@@ -5,8 +5,9 @@ import ./pool { Distances, Pool, has_path }
 import ./ripples { Feeling }
 
 // How far through the water a fish feels at the end of its move, given the momentum that it had.
+// A hard stroke churns the water too much to feel far.
 pub table reach(move: Move, has_momentum: Bool) -> Size {
-  :stroke(:hard, _) | _     => 3
+  :stroke(:hard, _) | _     => 1
   :stroke(:soft, _) | _     => 2
   :glide            | true  => 2
   :glide            | false => 0
