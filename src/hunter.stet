@@ -1,0 +1,148 @@
+// The computer fish. It's never given the pool or the duel: just where it starts, and its reports.
+import random
+import ./belief { Belief, Guess }
+import ./fish { Fish, Move, Swimmer, all_moves, swim_beat }
+import ./grid { Cell, open_distance }
+import ./pool { Pool }
+import ./senses { Report, reach }
+
+// What the computer cares about, on a scale where a sure tag is worth 1.
+const worth_of_closeness = 0.4
+const worth_of_finding = 0.15
+const cost_of_a_hard_stroke = 0.015
+const cost_of_a_soft_stroke = 0.008
+const cost_of_a_bump = 0.05
+const cost_of_a_draw = 0.4
+
+// A head that ends the turn beside a tail can tag it in the next, if its owner has noticed.
+const worth_of_a_threat = 0.6
+
+// Closeness to a tail is worth this much less for each cell of water in between.
+const falloff = 0.85
+
+// Two fish whose heads are farther apart than this can't threaten each other in one turn.
+const striking_distance = 6
+
+// A guess that's this likely is worth planning a way round the other fish for.
+const firm_chance = 0.05
+
+// Up to this share of a move's score is chance.
+const whim = 0.2
+
+// When it knows where the other fish is, each time that it has lately come back to a cell makes it
+// shun that cell, and adds chance to every score. So a standoff or a chase in circles has an end.
+const cost_of_a_visit = 0.1
+const restlessness = 0.2
+
+// It lurks for a few turns at most, even when every way looks as bad as another.
+const boredom = 0.004
+const track_length = 16
+
+// `track` has the cells where its head ended the last few turns.
+pub type Hunter { pub readonly belief: Belief, fish: Fish, track: List<Cell>, rng: random.Rng }
+
+pub fn Hunter.new(fish: Fish, take rng: random.Rng) -> Hunter {
+  Hunter { belief: Belief(fish), fish, track: [], rng }
+}
+
+pub fn Hunter.learn(edit self, report: Report) {
+  @fish = report.fish
+  @belief.learn(report)
+  @track.push(report.fish.head)
+  if @track.size > track_length { @track.remove(0) }
+}
+
+pub fn Hunter.choose(edit self) -> Move {
+  pool = @belief.chart.open_pool()
+  guesses = @belief.guesses()
+  certainty = guesses.filter(guess => guess.chance >= firm_chance).sum(guess => guess.chance)
+  jitter = restlessness * certainty * F64(@track.size - Set.of(@track).size)
+  var scores = all_moves.map(move => @score(pool, guesses, move))
+  for edit score in scores { score += (score.abs() * whim + jitter) * @rng.float() }
+  all_moves[scores.find_max_by(score => score) else panic("there's always a move")]
+}
+
+fn Hunter.score(self, pool: Pool, guesses: [Guess], move: Move) -> F64 {
+  alone = swum(pool, @fish.begin(move))
+  distances = pool.distances_from(alone.fish.head)
+  range = reach(move, @fish.momentum > 0)
+
+  var score = -noise_cost(move) - if alone.obstacle is none { 0.0 } else { cost_of_a_bump }
+  score -= boredom * @visits(alone.fish.head)
+  for guess in guesses {
+    prey = guess.fish
+    var worth = @strike_worth(pool, move, prey)
+    worth += if guess.chance < firm_chance {
+      closeness(distances[prey.tail()])
+    } else {
+      @stalking_worth(pool, move, prey)
+    }
+
+    if range > 0 and distances[prey.head] is some(steps) and steps <= range {
+      worth += worth_of_finding
+    }
+
+    score += guess.chance * worth
+  }
+
+  score
+}
+
+fn Hunter.visits(self, cell: Cell) -> F64 { F64(@track.count(visited => visited == cell)) }
+
+fn swum(pool: Pool, start: Swimmer) -> Swimmer {
+  var swimmer = start
+  while swimmer.cells_left > 0 { swimmer = swimmer.advanced(pool) }
+  swimmer
+}
+
+table noise_cost(move: Move) -> F64 {
+  :stroke(:hard, _) => cost_of_a_hard_stroke
+  :stroke(:soft, _) => cost_of_a_soft_stroke
+  :glide or :still  => 0.0
+}
+
+fn closeness(steps_to_tail: Size?) -> F64 {
+  steps = steps_to_tail else return 0.0
+  worth_of_closeness * falloff.powi(max(steps, 1))
+}
+
+// How well this move closes in on a fish's tail, with that fish's head in the way like a rock.
+fn Hunter.stalking_worth(self, pool: Pool, move: Move, prey: Fish) -> F64 {
+  var blocked = pool
+  blocked.is_water[prey.head] = false
+  head = swum(blocked, @fish.begin(move)).fish.head
+  closeness(blocked.distances_from(head)[prey.tail()]) - cost_of_a_visit * @visits(head)
+}
+
+// What this move is worth against a fish that lies there, over all the moves that it may make.
+fn Hunter.strike_worth(self, pool: Pool, move: Move, prey: Fish) -> F64 {
+  if open_distance(@fish.head, prey.head) > striking_distance { return 0.0 }
+  all_moves.sum(reply => {
+    @belief.move_chance(prey.head, reply) * outcome(pool, @fish.begin(move), prey.begin(reply))
+  })
+}
+
+fn outcome(pool: Pool, own_start: Swimmer, other_start: Swimmer) -> F64 {
+  var own = own_start, other = other_start
+  while own.cells_left > 0 or other.cells_left > 0 {
+    (own, other) = swim_beat(pool, own, other)
+    if own.has_tagged() or other.has_tagged() {
+      return worth_of_tags(own.has_tagged(), other.has_tagged())
+    }
+  }
+
+  worth_of_a_threat * worth_of_tags(
+    threatens(own.fish, other.fish),
+    threatens(other.fish, own.fish),
+  ) - if own.obstacle is some(:head) { cost_of_a_bump } else { 0.0 }
+}
+
+fn threatens(fish: Fish, prey: Fish) -> Bool { open_distance(fish.head, prey.tail()) == 1 }
+
+table worth_of_tags(ours: Bool, theirs: Bool) -> F64 {
+  true  | false => 1.0
+  false | true  => -1.0
+  true  | true  => -cost_of_a_draw
+  false | false => 0.0
+}
