@@ -58,6 +58,7 @@ pub fn Duel.play(edit self, player_move: Move, computer_move: Move) -> Turn {
   claim if player_move is :still { is_blind(result.player) }
   claim if computer_move is :still { is_blind(result.computer) }
   claim @pool == old @pool
+  claim result.player.move == player_move and result.computer.move == computer_move
 
   var player = Progress(@player, player_move), computer = Progress(@computer, computer_move)
   if player_move is :stroke(stroke, _) { computer.inbound.add(@player.fish.head, stroke) }
