@@ -1,6 +1,64 @@
-// Tag in the Dark Pool: a duel between blind cave fish.
-import ./grid
+// Tag in the Dark Pool: a duel between blind cave fish. Only this module reads and prints.
+import cli
+import io
+import system
+import ./cave { Seed }
+import ./commands
+import ./duel { Ending }
+import ./fish { Move }
+import ./game { Game }
+import ./screen { Logbook }
 
-fn main() {
-  Console.print("Tag in the Dark Pool, {grid.width} cells by {grid.height}")
+// Hunt another blind cave fish's tail, by the ripples that it makes.
+data Options {
+  seed: Seed?,  // play in the pool with this number, and not in a random one
+}
+
+Options is cli.Cli
+
+fn main() -> u8 {
+  options = cli.read<Options>("darkpool") catch e { return cli.report(e) }
+  seed = options.seed else u64(Random.below(1_000_000))
+  play(seed) catch e { return io.report(2, "darkpool: {e}") }
+  0
+}
+
+fn play(seed: Seed) uses Console, Stdin {
+  Console.print("TAG IN THE DARK POOL, seed {seed}\n\n{screen.help}")
+  var game = Game(seed), logbook = Logbook(game.cave.player)
+  while game.ending() is none {
+    print_block(logbook.picture())
+    move = ask_for_move(logbook.prompt()) else break
+    report = game.play(move)
+    logbook.learn(report)
+    print_block(screen.narrate(report))
+  }
+
+  print_block([verdict(game.ending())])
+}
+
+// Returns none if the player quits, or the input ends.
+fn ask_for_move(prompt: Str) -> Move? {
+  loop {
+    match commands.parse(try ask(prompt)) {
+      some(:move(move)) => return move
+      some(:quit) => return none
+      some(:help) => Console.print("\n{screen.help}\n")
+      none => Console.print("That isn't a move.")
+    }
+  }
+}
+
+fn ask(prompt: Str) -> Text? {
+  Console.print(prompt)
+  io.read_stdin_line(system.no_limit).map(line => line.utf8_lossy())
+}
+
+fn print_block(lines: [Text]) { Console.print("\n{lines.join("\n")}") }
+
+table verdict(ending: Ending?) -> Str {
+  some(:player_tags)   => "TAG! You caught its tail. You win."
+  some(:computer_tags) => "TAG! Something nips your tail. The other fish wins."
+  some(:both_tag)      => "TAG! You catch each other's tails at once. It's a draw."
+  none                 => "You slip away into the dark. Nobody wins."
 }

@@ -1,0 +1,47 @@
+// These tests run the real main on a simulated machine.
+import server/scenarios { becomes_true, run_command, start_command }
+
+fn with_tool(scene: fn()) { scenarios.run(main, autostart: false, scene) }
+
+test "quitting, or the end of the input, ends the duel with no winner" with scenarios {
+  with_tool(() => {
+    run = run_command("--seed 7", input: each("e\nquit\n", "e\n", "e"))
+    expect run.exit_code == 0 and run.stderr == ""
+    expect run.stdout.contains("Turn 2.") and not run.stdout.contains("Turn 3.")
+    expect run.stdout.contains("Nobody wins.")
+  })
+}
+
+test "help, or a line that isn't a move, doesn't use up a turn" with scenarios {
+  with_tool(() => {
+    output = run_command("--seed 7", input: concat(["help\nswim\n\n", [u8(0xff), '\n']])).stdout
+    expect output.count("Turn 1.") == 5 and not output.contains("Turn 2.")
+    expect output.count("That isn't a move.") == 3 and output.count("keep still") == 2
+  })
+}
+
+test "each move is answered before the next is read" with scenarios {
+  with_tool(() => {
+    process = start_command("--seed 7")
+    expect becomes_true(1s, () => process.stdout().contains("Turn 1."))
+    process.type_text("x\n")
+    expect becomes_true(1s, () => process.stdout().contains("Turn 2."))
+    process.close_input()
+    expect process.wait_for_exit(1s) == 0
+  })
+}
+
+test "a game without a seed names one that plays it again" with scenarios {
+  with_tool(() => {
+    output = run_command("", input: "e\nss\n").stdout
+    seed = output.lines()[0].words().last() else panic("the title ends with the seed")
+    expect run_command("--seed {seed}", input: "e\nss\n").stdout == output
+  })
+}
+
+test "a seed has to be a whole number that isn't negative" with scenarios {
+  with_tool(() => {
+    run = run_command("--seed {each("-1", "fish", "18446744073709551616")}")
+    expect run.exit_code == 2 and run.stdout == "" and run.stderr.contains("--seed")
+  })
+}

@@ -1,0 +1,135 @@
+// What the player is shown during a duel. Like the computer, it's given only reports.
+import ./fish { Fish, Move, Obstacle, Stroke }
+import ./grid { Cell, cell_count, cell_name }
+import ./picture { beside, dark_tile, draw, rock_tile, water_tile }
+import ./ripples { Feeling, Strength, strength }
+import ./senses { Chart, Report, Sighting }
+
+const ripples_listed = 5
+
+pub const help = """
+  You and another blind fish hunt each other's tails. Swim at its tail to win.
+  You both move at once. Type a move, and press Enter:
+
+    nn ee ss ww   hard stroke   2 cells, loud    feels 1 cell around you
+    n  e  s  w    soft stroke   1 cell, quiet    feels 2 cells
+    g             glide         1 cell, silent   feels 2 cells
+    x             keep still    silent           feels only ripples
+
+  A hard stroke gives you two glides, and a soft stroke gives one.
+  Each stroke sends a ripple from where you began it. It spreads 3 cells a turn,
+  going around rock, so it tells where a fish was, and not where it is.
+
+    @o you, and your tail   Xx the other fish   ██ rock   ·  water   ░░ unknown
+
+  Words work too, as in "hard north". There are also "help" and "quit".
+  """
+
+// All that the player's fish has felt.
+pub type Logbook {
+  chart: Chart,
+  fish: Fish,
+  turns: Size = 0,
+  ripples: List<(Size, Feeling)> = [],
+  last_sighting: (Size, Sighting)? = none,
+}
+
+pub fn Logbook.new(fish: Fish) -> Logbook { Logbook { chart: Chart(fish), fish } }
+
+pub fn Logbook.learn(edit self, report: Report) {
+  @turns += 1
+  @fish = report.fish
+  @chart.learn(report)
+  for feeling in report.feelings { @ripples.push((@turns, feeling)) }
+  if report.surroundings.other is some(sighting) { @last_sighting = (@turns, sighting) }
+}
+
+pub fn Logbook.picture(self) -> List<Text> { beside(draw(cell => @tile(cell)), @panel()) }
+
+pub fn Logbook.prompt(self) -> Text {
+  "Turn {@turns + 1}. Your move? (n e s w, nn ee ss ww, g, x, help)"
+}
+
+fn Logbook.tile(self, cell: Cell) -> Text {
+  if cell == @fish.head { return "@ " }
+  if cell == @fish.tail() { return "o " }
+  if @last_sighting is some((turn, other)) and turn == @turns {
+    if cell == other.head { return "X " }
+    if cell == other.tail { return "x " }
+  }
+
+  match @chart.terrain[cell] {
+    :unknown => dark_tile
+    :water => water_tile
+    :rock => rock_tile
+  }
+}
+
+fn Logbook.panel(self) -> List<Text> {
+  var lines: List<Text> = ["", "You're at {cell_name(@fish.head)}, facing {@fish.heading.name}."]
+  lines.push(
+    if @fish.momentum == 0 {
+      "You're at rest."
+    } else {
+      "You have {Int(@fish.momentum).with_noun("glide", "glides")} left."
+    }
+  )
+  if @last_sighting is some((turn, other)) {
+    lines.push("You felt it at {cell_name(other.head)} in turn {turn}.")
+  }
+
+  if not @ripples.is_empty() { lines += ["", "Turn  At  Ripple   From"] }
+  for (turn, feeling) in @ripples.last_items(ripples_listed) {
+    lines.push(
+      "{"{turn}".pad_start(4)}  {cell_name(feeling.at)}  {feeling.strength.name.pad_end(7)}  {feeling.from.text}"
+    )
+  }
+
+  lines
+}
+
+// What happened in a turn, in words.
+pub fn narrate(report: Report) -> List<Text> {
+  var lines: List<Text> = [describe_move(report)]
+  if report.obstacle is some(obstacle) { lines[0].add(" {obstacle_text(obstacle)}") }
+  for feeling in report.feelings {
+    lines.push(
+      "A {feeling.strength.name} ripple from the {feeling.from.text}: {causes(feeling.strength)}."
+    )
+  }
+
+  if report.surroundings.other is some(other) {
+    lines.push(
+      "You feel the other fish! Its head is at {cell_name(other.head)}, and its tail at {cell_name(other.tail)}."
+    )
+  }
+
+  lines
+}
+
+fn describe_move(report: Report) -> Text {
+  match report.move {
+    :stroke(stroke, way) => "You make a {stroke.name} stroke {way.name}."
+    :glide if report.surroundings.water.is_empty() => "With no speed to glide on, you lie still."
+    :glide => "You glide {report.fish.heading.name}."
+    :still => "You keep still."
+  }
+}
+
+table obstacle_text(obstacle: Obstacle) -> Str {
+  :rock => "Rock stops you."
+  :head => "You bump into the other fish."
+  :tail => "You nip a tail!"
+}
+
+// The strokes that a ripple of this strength may have come from.
+fn causes(felt: Strength) -> Text {
+  [Stroke.soft, :hard].filter_map(stroke => cause(stroke, felt)).join(", or ")
+}
+
+fn cause(stroke: Stroke, felt: Strength) -> Text? {
+  distances =
+    List.filled_by(cell_count, at => at + 1).filter(distance => strength(stroke, distance) == felt)
+  (nearest, farthest) = (try distances.first(), try distances.last())
+  "{stroke.name} and {nearest}{if farthest == cell_count { "+" } else { "-{farthest}" }} cells off"
+}
