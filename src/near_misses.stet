@@ -1,0 +1,80 @@
+// The moments when one fish's head came close to the other's tail, and didn't tag it.
+import ./duel { Positions, Turn }
+import ./grid { Cell }
+import ./pool { Pool, has_path, is_shortest }
+import ./senses { Report }
+
+// In cells of water, so that two fish with a wall between them don't count.
+const near_distance = 2
+
+pub type Who = player | computer
+
+// `turn` is an index, and `head` and `tail` are where they were at their closest in that turn.
+pub data NearMiss { turn: Size, hunter: Who, head: Cell, tail: Cell, gap: Size }
+
+pub fn report_of(turn: Turn, who: Who) -> Report {
+  match who {
+    :player => turn.player
+    :computer => turn.computer
+  }
+}
+
+// The hunter's head, and the other fish's tail.
+fn head_and_tail(beat: Positions, hunter: Who) -> (Cell, Cell) {
+  match hunter {
+    :player => (beat.player.head, beat.computer.tail())
+    :computer => (beat.computer.head, beat.player.tail())
+  }
+}
+
+spec fn is_near(pool: Pool, beat: Positions, hunter: Who) -> Bool {
+  has_path(pool, head_and_tail(beat, hunter).0, head_and_tail(beat, hunter).1, 2)
+}
+
+spec fn nearly_tags(pool: Pool, turn: Turn, hunter: Who) -> Bool {
+  report_of(turn, hunter).obstacle != :tail
+    and any beat in turn.beats { is_near(pool, beat, hunter) }
+}
+
+// In the order that they happened, with at most one for each fish in each turn.
+pub fn near_misses(pool: Pool, turns: [Turn]) -> List<NearMiss> {
+  // No near miss is left out, and none is made up.
+  claim every at in 0..turns.size {
+    every hunter: Who {
+      if nearly_tags(pool, turns[at], hunter) {
+        any miss in result { miss.turn == at and miss.hunter == hunter }
+      }
+    }
+  }
+
+  claim every miss in result {
+    miss.turn < turns.size and nearly_tags(pool, turns[miss.turn], miss.hunter)
+  }
+
+  var misses = List<NearMiss>()
+  for at, turn in turns {
+    if closest(pool, at, turn, :player) is some(miss) { misses.push(miss) }
+    if closest(pool, at, turn, :computer) is some(miss) { misses.push(miss) }
+  }
+
+  misses
+}
+
+fn closest(pool: Pool, at: Size, turn: Turn, hunter: Who) -> NearMiss? {
+  claim (result is not none) == nearly_tags(pool, turn, hunter)
+  claim if result is some(miss) {
+    miss.turn == at and miss.hunter == hunter and is_shortest(pool, miss.head, miss.tail, miss.gap)
+  }
+
+  if report_of(turn, hunter).obstacle == :tail { return none }
+  var best: NearMiss? = none
+  for beat in turn.beats {
+    (head, tail) = head_and_tail(beat, hunter)
+    gap = pool.distances_from(head)[tail] else continue
+    if gap < (best?.gap else near_distance + 1) {
+      best = NearMiss { turn: at, hunter, head, tail, gap }
+    }
+  }
+
+  best
+}
