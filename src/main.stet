@@ -7,6 +7,7 @@ import ./commands
 import ./duel { Ending }
 import ./fish { Move }
 import ./game { Game }
+import ./replay { Replay }
 import ./screen { Logbook }
 
 // Hunt another blind cave fish's tail, by the ripples that it makes.
@@ -35,6 +36,7 @@ fn play(seed: Seed) uses Console, Stdin {
   }
 
   print_block([verdict(game.ending())])
+  print_block(Replay { cave: game.cave, history: game.history }.summary())
 }
 
 // Returns none if the player quits, or the input ends.

@@ -45,3 +45,11 @@ test "a seed has to be a whole number that isn't negative" with scenarios {
     expect run.exit_code == 2 and run.stdout == "" and run.stderr.contains("--seed")
   })
 }
+
+test "a duel ends at the tag, and is followed by both paths" with scenarios {
+  with_tool(() => {
+    output = run_command("--seed 7", input: "x\n".repeat(60)).stdout
+    (_, some(ending)) = output.cut_text("The other fish wins.") else panic("a still fish is found")
+    expect ending.contains("Your path") and not ending.contains("Your move?")
+  })
+}

@@ -1,0 +1,92 @@
+// The whole truth about a duel, once it's over.
+import ./cave { Cave }
+import ./duel { Positions }
+import ./fish { Fish }
+import ./game { PlayedTurn }
+import ./grid { Cell, Direction, cell_name, neighbor }
+import ./near_misses { NearMiss, Who, near_misses, report_of }
+import ./picture { beside, draw, rock_tile }
+
+pub data Replay { cave: Cave, history: List<PlayedTurn> }
+
+// Both paths, and the list of near misses.
+pub fn Replay.summary(self) -> List<Text> {
+  misses = @misses()
+  var lines = beside(
+    ["   Your path"] + @path_picture(:player, misses),
+    ["   The other fish's path"] + @path_picture(:computer, misses),
+  )
+  lines += ["   S start   @ X end   ! near miss", ""]
+  if misses.is_empty() { return lines + ["There were no near misses."] }
+  lines + ["Near misses:"] + misses.map(miss => "  Turn {miss.turn + 1}: {@describe_miss(miss)}")
+}
+
+fn Replay.misses(self) -> List<NearMiss> {
+  near_misses(@cave.pool, @history.map(played => played.turn))
+}
+
+fn Replay.describe_miss(self, miss: NearMiss) -> Text {
+  (subject, owner) = if miss.hunter is :player { ("you", "its") } else { ("it", "your") }
+  has_noticed = report_of(@history[miss.turn].turn, miss.hunter).surroundings.other is not none
+  ending = if has_noticed { "." } else { ", without feeling it." }
+  "{subject} came within {Int(miss.gap).with_noun("cell", "cells")} of {owner} tail at {cell_name(miss.tail)}{ending}"
+}
+
+fn fish_of(positions: Positions, who: Who) -> Fish {
+  match who {
+    :player => positions.player
+    :computer => positions.computer
+  }
+}
+
+// Where a fish's head was at the start, and after each beat.
+fn Replay.track_of(self, who: Who) -> List<Cell> {
+  start = Positions { player: @cave.player, computer: @cave.computer }
+  beats = [start] + @history.flat_map(played => played.turn.beats)
+  beats.map(positions => fish_of(positions, who).head)
+}
+
+fn Replay.path_picture(self, who: Who, misses: [NearMiss]) -> List<Text> {
+  track = @track_of(who)
+  var links = Set<(Cell, Cell)>()
+  for at in 1..track.size {
+    links.extend([(track[at - 1], track[at]), (track[at], track[at - 1])])
+  }
+
+  near = Set.of(misses.map(miss => if miss.hunter == who { miss.head } else { miss.tail }))
+
+  draw(cell => {
+    if not @cave.pool.is_water[cell] { return rock_tile }
+    goes = Direction.all.map(way => neighbor(cell, way) is some(next) and links.has((cell, next)))
+    mark = if cell == track.last() {
+      if who is :player { "@" } else { "X" }
+    } else if cell == track[0] {
+      "S"
+    } else if near.has(cell) {
+      "!"
+    } else {
+      line_piece(goes[0], goes[1], goes[2], goes[3])
+    }
+
+    "{mark}{if goes[Int(Direction.east)] { "─" } else { " " }}"
+  })
+}
+
+table line_piece(north: Bool, east: Bool, south: Bool, west: Bool) -> Str {
+  false | false | false | false => "·"
+  true  | false | false | false => "╵"
+  false | true  | false | false => "╶"
+  false | false | true  | false => "╷"
+  false | false | false | true  => "╴"
+  true  | false | true  | false => "│"
+  false | true  | false | true  => "─"
+  true  | true  | false | false => "└"
+  true  | false | false | true  => "┘"
+  false | true  | true  | false => "┌"
+  false | false | true  | true  => "┐"
+  true  | true  | true  | false => "├"
+  true  | false | true  | true  => "┤"
+  true  | true  | false | true  => "┴"
+  false | true  | true  | true  => "┬"
+  true  | true  | true  | true  => "┼"
+}
