@@ -24,6 +24,18 @@ fn direction(word: Str) -> Direction? {
   Direction.all.first_where(way => word == way.name or word == way.name[..1])
 }
 
+pub type ReplayCommand = next | rest | quit
+
+pub fn parse_for_replay(line: Str) -> ReplayCommand? {
+  lower = line.lower_ascii()
+  match lower.trim() {
+    "" => :next
+    "a" | "all" => :rest
+    "q" | "quit" => :quit
+    else => none
+  }
+}
+
 test parse {
   "n"           => :move(:stroke(:soft, :north))
   "west"        => :move(:stroke(:soft, :west))

@@ -3,11 +3,13 @@ import random
 import ./cave { Cave, Seed }
 import ./duel { Duel, Ending, Turn }
 import ./fish { Move }
+import ./grid { Cell }
 import ./hunter { Hunter }
 import ./senses { Report }
 
-// `map` is the computer's probability map of the player's head, once it had felt this turn.
-pub data PlayedTurn { turn: Turn, map: List<F64> }
+// How things stood after a turn: the computer's probability map of the player's head, and where
+// the player's ripples had got to.
+pub data PlayedTurn { turn: Turn, map: List<F64>, crests: List<Cell> }
 
 pub type Game {
   pub readonly cave: Cave,
@@ -36,7 +38,12 @@ pub fn Game.play(edit self, move: Move) -> Report {
 
   turn = @duel.play(move, @hunter.choose())
   @hunter.learn(turn.computer)
-  @history.push(PlayedTurn { turn, map: @hunter.belief.map() })
+  @history.push(PlayedTurn {
+    turn,
+    map: @hunter.belief.map(),
+    crests: @duel.computer.inbound.crests(),
+  })
+
   turn.player
 }
 

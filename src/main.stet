@@ -3,7 +3,7 @@ import cli
 import io
 import system
 import ./cave { Seed }
-import ./commands
+import ./commands { ReplayCommand }
 import ./duel { Ending }
 import ./fish { Move }
 import ./game { Game }
@@ -36,7 +36,31 @@ fn play(seed: Seed) uses Console, Stdin {
   }
 
   print_block([verdict(game.ending())])
-  print_block(Replay { cave: game.cave, history: game.history }.summary())
+  show(Replay { cave: game.cave, history: game.history })
+}
+
+fn show(replay: Replay) {
+  print_block(replay.summary())
+  var is_stepping = true
+  for at in 0..replay.history.size {
+    if is_stepping {
+      match ask_about_replay(at + 1) {
+        :next => {}
+        :rest => is_stepping = false
+        :quit => return
+      }
+    }
+
+    print_block(replay.frame(at))
+  }
+}
+
+fn ask_about_replay(turn: Int) -> ReplayCommand {
+  loop {
+    line =
+      ask("\nPress Enter to replay turn {turn}, or type \"all\" or \"quit\".") else return :quit
+    if commands.parse_for_replay(line) is some(command) { return command }
+  }
 }
 
 // Returns none if the player quits, or the input ends.

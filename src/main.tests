@@ -53,3 +53,12 @@ test "a duel ends at the tag, and is followed by both paths" with scenarios {
     expect ending.contains("Your path") and not ending.contains("Your move?")
   })
 }
+
+test "the replay goes a turn at a time, or all at once, or stops" with scenarios {
+  with_tool(() => {
+    (answers, frames) =
+      each(("", 0), ("quit\n\n", 0), ("\nwhat\nq\n", 1), ("\nALL\n", 3), ("\n\n\n\n", 3))
+    run = run_command("--seed 7", input: "e\nww\ng\nquit\n{answers}")
+    expect run.exit_code == 0 and run.stdout.count(" of 3. You: ") == frames
+  })
+}

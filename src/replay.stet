@@ -1,11 +1,11 @@
 // The whole truth about a duel, once it's over.
 import ./cave { Cave }
-import ./duel { Positions }
-import ./fish { Fish }
+import ./duel { Positions, Turn }
+import ./fish { Fish, Move }
 import ./game { PlayedTurn }
 import ./grid { Cell, Direction, cell_name, neighbor }
 import ./near_misses { NearMiss, Who, near_misses, report_of }
-import ./picture { beside, draw, rock_tile }
+import ./picture { beside, draw, rock_tile, water_tile }
 
 pub data Replay { cave: Cave, history: List<PlayedTurn> }
 
@@ -18,16 +18,18 @@ pub fn Replay.summary(self) -> List<Text> {
   )
   lines += ["   S start   @ X end   ! near miss", ""]
   if misses.is_empty() { return lines + ["There were no near misses."] }
-  lines + ["Near misses:"] + misses.map(miss => "  Turn {miss.turn + 1}: {@describe_miss(miss)}")
+  lines
+    + ["Near misses:"]
+    + misses.map(miss => "  Turn {miss.turn + 1}: {describe_miss(@history[miss.turn].turn, miss)}")
 }
 
 fn Replay.misses(self) -> List<NearMiss> {
   near_misses(@cave.pool, @history.map(played => played.turn))
 }
 
-fn Replay.describe_miss(self, miss: NearMiss) -> Text {
+fn describe_miss(turn: Turn, miss: NearMiss) -> Text {
   (subject, owner) = if miss.hunter is :player { ("you", "its") } else { ("it", "your") }
-  has_noticed = report_of(@history[miss.turn].turn, miss.hunter).surroundings.other is not none
+  has_noticed = report_of(turn, miss.hunter).surroundings.other is not none
   ending = if has_noticed { "." } else { ", without feeling it." }
   "{subject} came within {Int(miss.gap).with_noun("cell", "cells")} of {owner} tail at {cell_name(miss.tail)}{ending}"
 }
@@ -89,4 +91,70 @@ table line_piece(north: Bool, east: Bool, south: Bool, west: Bool) -> Str {
   true  | true  | false | true  => "┴"
   false | true  | true  | true  => "┬"
   true  | true  | true  | true  => "┼"
+}
+
+// One turn, counted from 0: where the fish really were, beside where the computer thought you were.
+pub fn Replay.frame(self, at: Size) -> List<Text> {
+  played = @history[at]
+  (player, computer) = (played.turn.player, played.turn.computer)
+  var lines: List<Text> = [
+    "Turn {at + 1} of {@history.size}. You: {move_name(player.move)}. It: {move_name(computer.move)}.",
+  ]
+  lines += beside(
+    ["   The pool, and ~ your ripples"] + draw(cell => @true_tile(played, cell)),
+    ["   Where it thought you were"] + draw(cell => map_tile(played, cell)),
+  )
+  lines.push("{"".pad_end(39)}.. 0.5%  :: 2%  ++ 5%  ## 20%")
+  for feeling in computer.feelings {
+    lines.push("It felt a {feeling.strength.name} ripple from the {feeling.from.text}.")
+  }
+
+  chance = played.map[player.fish.head]
+  lines.push(
+    "It gave {(100.0 * chance).to_fixed(0)}% to {cell_name(player.fish.head)}, where you were."
+  )
+  for miss in near_misses(@cave.pool, [played.turn]) {
+    lines.push("Near miss: {describe_miss(played.turn, miss)}")
+  }
+
+  for who in Who.all {
+    if report_of(played.turn, who).obstacle is some(:tail) {
+      lines.push(if who is :player { "You tagged its tail." } else { "It tagged your tail." })
+    }
+  }
+
+  lines
+}
+
+fn move_name(move: Move) -> Text {
+  match move {
+    :stroke(stroke, way) => "{stroke.name} {way.name}"
+    :glide => "glide"
+    :still => "still"
+  }
+}
+
+fn Replay.true_tile(self, played: PlayedTurn, cell: Cell) -> Text {
+  (player, computer) = (played.turn.player.fish, played.turn.computer.fish)
+  if cell == player.head { return "@ " }
+  if cell == player.tail() { return "o " }
+  if cell == computer.head { return "X " }
+  if cell == computer.tail() { return "x " }
+  if not @cave.pool.is_water[cell] { return rock_tile }
+  if played.crests.has(cell) { "~~" } else { water_tile }
+}
+
+// The rocks are left out, since the computer may well suspect a cell that it doesn't know is rock.
+fn map_tile(played: PlayedTurn, cell: Cell) -> Text {
+  if cell == played.turn.computer.fish.head { return "X " }
+  if cell == played.turn.computer.fish.tail() { return "x " }
+  shade(played.map[cell])
+}
+
+fn shade(chance: F64) -> Str {
+  for (least, tile) in [(0.2, "##"), (0.05, "++"), (0.02, "::"), (0.005, "..")] {
+    if chance >= least { return tile }
+  }
+
+  "  "
 }

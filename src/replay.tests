@@ -20,10 +20,13 @@ fn sample(turns: Size) -> Replay {
 
   var duel = Duel(cave), history = List<PlayedTurn>()
   for (player, computer) in moves.first_items(turns) {
-    history.push(PlayedTurn {
-      turn: duel.play(player, computer),
-      map: List.filled(cell_count, 0.0),
-    })
+    turn = duel.play(player, computer)
+    var map = List.filled(cell_count, 0.0)
+    for (name, chance) in [("A1", 0.004), ("B1", 0.006), ("C1", 0.03), ("D1", 0.06), ("E1", 0.9)] {
+      map[at(name)] = chance
+    }
+
+    history.push(PlayedTurn { turn, map, crests: duel.computer.inbound.crests() })
   }
 
   Replay { cave, history }
@@ -48,4 +51,17 @@ test "the summary has both paths, and marks and lists each near miss" {
 test "a duel that was given up at once has nothing but the two starts" {
   text = sample(0).summary().join("\n")
   expect text.contains("1 │· @ ·") and text.contains("· X ·") and text.ends_with("no near misses.")
+}
+
+test "a frame has the fish, the player's ripples and the computer's map" {
+  lines = sample(4).frame(0)
+  expect lines[0] == "Turn 1 of 4. You: hard east. It: hard west."
+  expect lines[4..8].join("\n") == """
+    1 │· · o @ ~~· · · · · · · · · · │  1 │  ..::++##                    │
+    2 │· · ██~~· · · · · · · · · · · │  2 │                              │
+    3 │~~· ██· · · · · · · · · · · · │  3 │                              │
+    4 │· ~~· · · · X x · · · · · · · │  4 │            X x               │
+    """
+  expect lines.last() == "It gave 6% to D1, where you were."
+  expect sample(4).frame(3).last() == "Near miss: it came within 1 cell of your tail at D2."
 }

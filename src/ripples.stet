@@ -1,6 +1,6 @@
 // How a stroke's ripple spreads, and what the other fish feels of it.
 import ./fish { Stroke }
-import ./grid { Cell, Direction, neighbor }
+import ./grid { Cell, Direction, cell_count, neighbor }
 import ./pool { Distances, Pool, are_shortest, has_path, is_shortest }
 
 // A ripple spreads one cell in each beat.
@@ -117,6 +117,16 @@ pub fn Inbound.spread(edit self, next: Cell) -> List<Arrival> {
 
   (@ripples, @listener) = (remaining, next)
   arrivals
+}
+
+// The cells that one of these ripples has just reached.
+pub fn Inbound.crests(self) -> List<Cell> {
+  var cells = List<Cell>()
+  for cell in 0..cell_count {
+    if @ripples.any(ripple => ripple.is_at(cell)) { cells.push(cell) }
+  }
+
+  cells
 }
 
 fn older(ripple: Ripple) -> Ripple { Ripple { ..ripple, age: ripple.age + 1 } }

@@ -19,6 +19,7 @@ pub const help = """
   A hard stroke gives you two glides, and a soft stroke gives one.
   Each stroke sends a ripple from where you began it. It spreads 3 cells a turn,
   going around rock, so it tells where a fish was, and not where it is.
+  "North" is straight up your column. "North-east" is anywhere up and right.
 
     @o you, and your tail   Xx the other fish   ██ rock   ·  water   ░░ unknown
 
