@@ -4,21 +4,25 @@
 // the end, and in the order that they were made, since a ripple outruns a fish. So each new ripple
 // is from the first stroke that isn't yet accounted for, and we go back over the last few turns to
 // find when and where that may have been.
-import ./cave { min_starting_distance, resting_places }
+import ./cave { longest_path, min_starting_distance, resting_places }
 import ./fish { Fish, Move, Stroke }
 import ./grid { Cell, Direction, cell_count, open_distance }
 import ./pool { Distances, Pool }
 import ./ripples { Bearing, Feeling, bearing, beats_per_turn, strength }
 import ./senses { Chart, Report, Sighting }
 
-// Enough for a ripple that comes 30 cells.
-const turns_remembered = 10
+// No ripple is older than this when it arrives.
+const turns_remembered = longest_path.ceil_div(beats_per_turn)
 
 // The chance that a fish is stopped short by something that isn't on our chart.
 const surprise_chance = 0.03
 
 // How much less often a fish swims at rock than at water.
 const clumsiness = 0.15
+
+// A total that's less than this counts as nothing. Scaling up by much more, turn after turn, could
+// overflow the oldest weights.
+const negligible = 1e-20
 
 const poses: List<Fish> =
   resting_places(Pool {}).flat_map(fish => [0, 1, 2].map(momentum => Fish { ..fish, momentum }))
@@ -114,7 +118,7 @@ pub fn Belief.learn(edit self, report: Report) {
 
   for feeling in report.feelings { @account_for(pool, feeling) }
   @chances = @with_unfelt_strokes(pool, report.fish.head)
-  if @chances.sum() == 0.0 { @start_again(pool) }
+  if @chances.sum() < negligible { @start_again(pool) }
   @normalize()
 }
 
@@ -209,12 +213,14 @@ fn could_be(fish: Fish, pool: Pool, report: Report) -> Bool {
 }
 
 // The chance that rocks we haven't felt make a path at least this many cells longer.
-table detour_chance(extra_cells: Int) -> F64 {
-  1..=2  => 0.25
-  3..=4  => 0.05
-  5..=6  => 0.01
-  7..=30 => 0.001
-  else   => 1.0
+fn detour_chance(extra_cells: Int) -> F64 {
+  if extra_cells <= 0 { return 1.0 }
+  match extra_cells {
+    1..=2 => 0.25
+    3..=4 => 0.05
+    5..=6 => 0.01
+    else => 0.001
+  }
 }
 
 // For each cell, the side on which a ripple from there would be felt at `listener`.
@@ -240,7 +246,7 @@ fn bearing_fit(expected: Bearing?, felt: Bearing) -> F64 {
   }
 }
 
-// Nothing fits, as when a ripple was older than our memory. Keeps only what was felt nearby.
+// Nothing that we believed fits any more, so this keeps only what was felt nearby.
 fn Belief.start_again(edit self, pool: Pool) {
   @settled = [even_weights(fish => fish.is_in_water(pool))]
   for report in @reports {

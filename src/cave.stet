@@ -6,8 +6,11 @@ import ./pool { Pool }
 
 pub type Seed = u64
 
-pub const rock_count = 24
+const rock_count = 24
 pub const min_starting_distance = 9
+
+// No two cells are farther apart by water than this.
+pub const longest_path = 30
 
 const longest_ridge = 4
 
@@ -15,7 +18,8 @@ pub data Cave { pool: Pool, player: Fish, computer: Fish }
 
 pub fn Cave.new(seed: Seed) -> Cave {
   var rng = random.stream(seed, 0)
-  pool = rocky_pool(edit rng)
+  var pool = rocky_pool(edit rng)
+  while has_too_long_a_path(pool) { pool = rocky_pool(edit rng) }
   places = resting_places(pool)
   loop {
     player = places[rng.below(places.size)]
@@ -60,6 +64,16 @@ fn is_good_for_a_chase(pool: Pool) -> Bool {
   }
 
   true
+}
+
+fn has_too_long_a_path(pool: Pool) -> Bool {
+  for cell in 0..cell_count {
+    if pool.distances_from(cell).any(distance => distance is some(steps) and steps > longest_path) {
+      return true
+    }
+  }
+
+  false
 }
 
 // Every way that a fish can lie still in this pool.

@@ -1,4 +1,4 @@
-import ./helpers { plain_distances }
+import ./helpers { plain_distances, pool_with_rocks }
 
 test "a seed always gives the same cave, and the next seed another" (seed: u32) {
   expect Cave(seed) == Cave(seed)
@@ -18,4 +18,19 @@ test "the fish start apart, at rest, and can reach all the water" (seed: Seed) {
 test "there are no dead ends" (seed: Seed) {
   places = resting_places(Cave(seed).pool)
   expect places.all(place => places.count(other => other.head == place.head) >= 2)
+}
+
+test "no ripple has more than 30 cells to go" (seed: Seed) {
+  pool = Cave(seed).pool
+  for cell, is_water in pool.is_water {
+    if is_water {
+      expect plain_distances(pool, cell).all((_, steps) => steps <= 30)
+    }
+  }
+}
+
+test "a winding pool has too long a path" {
+  expect has_too_long_a_path(
+    pool_with_rocks("C1 C2 C3 C4 C5 C6 C7 C8 F2 F3 F4 F5 F6 F7 F8 F9 I1 I2 I3 I4 I5 I6 I7 I8")
+  )
 }
