@@ -129,3 +129,11 @@ test "in a random duel, each fish feels just what a plain model says" (seed: See
   expect feelings_in(player)
     == model_feelings(cave.pool, computer.map(report => report.move), computer_track, player_track)
 }
+
+test "a hard stroke feels one cell around, and a soft stroke or a glide feels two" {
+  var duel =
+    duel_between(Fish { head: at("C5"), heading: :east }, Fish { head: at("O1"), heading: :east })
+  moves: List<Move> = [:stroke(:hard, :east), :glide, :stroke(:soft, :east), :glide, :glide]
+  expect moves.map(move => duel.play(move, :still).player.surroundings.water.size)
+    == [5, 13, 13, 13, 0]
+}

@@ -1,5 +1,7 @@
 // These tests run the real main on a simulated machine.
+import random
 import server/scenarios { becomes_true, run_command, start_command }
+import ./hunter { Hunter }
 
 fn with_tool(scene: fn()) { scenarios.run(main, autostart: false, scene) }
 
@@ -60,5 +62,48 @@ test "the replay goes a turn at a time, or all at once, or stops" with scenarios
       each(("", 0), ("quit\n\n", 0), ("\nwhat\nq\n", 1), ("\nALL\n", 3), ("\n\n\n\n", 3))
     run = run_command("--seed 7", input: "e\nww\ng\nquit\n{answers}")
     expect run.exit_code == 0 and run.stdout.count(" of 3. You: ") == frames
+  })
+}
+
+// Has a second hunter play the player's fish, and returns what it typed and how the duel ended.
+fn rehearse(seed: Seed) -> (Text, Ending?) {
+  var game = Game(seed), player = Hunter(game.cave.player, random.new(seed)), input = ""
+  while game.ending() is none and game.history.size < 25 {
+    move = player.choose()
+    player.learn(game.play(move))
+    input.add(match move {
+      :stroke(stroke, way) => "{stroke.name} {way.name}\n"
+      :glide => "glide\n"
+      :still => "still\n"
+    })
+  }
+
+  (input, game.ending())
+}
+
+// What to type, and in which pool, for a duel that ends this way.
+fn find_duel(ending: Ending) -> (Seed, Text)? {
+  for seed in 0..20 {
+    (input, actual) = rehearse(u64(seed))
+    if actual == ending { return (u64(seed), input) }
+  }
+
+  none
+}
+
+test "a player who knows only what's felt can win, lose or draw" with scenarios {
+  set_time_limit(120s)
+  (ending, words) = each(
+    (Ending.player_tags, "You win."),
+    (Ending.computer_tags, "The other fish wins."),
+    (Ending.both_tag, "It's a draw."),
+  )
+  (seed, input) = find_duel(ending) else panic("no duel ended that way")
+  with_tool(() => {
+    output = run_command("--seed {seed}", input: input + "all\n").stdout
+    expect output.contains(words)
+    expect output.contains("You tagged its tail.") == (ending != :computer_tags)
+    expect output.contains("It tagged your tail.") == (ending != :player_tags)
+    expect output.lines().all(line => line.char_count() <= 80)
   })
 }

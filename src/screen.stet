@@ -132,5 +132,5 @@ fn cause(stroke: Stroke, felt: Strength) -> Text? {
   distances =
     List.filled_by(cell_count, at => at + 1).filter(distance => strength(stroke, distance) == felt)
   (nearest, farthest) = (try distances.first(), try distances.last())
-  "{stroke.name} and {nearest}{if farthest == cell_count { "+" } else { "-{farthest}" }} cells off"
+  "{stroke.name} {nearest}{if farthest == cell_count { "+" } else { "-{farthest}" }} cells off"
 }

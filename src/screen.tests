@@ -3,11 +3,11 @@ import ./duel { Duel }
 import ./helpers { at, pool_with_rocks }
 
 test causes {
-  :violent => "hard and 1-3 cells off"
-  :strong  => "hard and 4-6 cells off"
-  :clear   => "soft and 1-3 cells off, or hard and 7-9 cells off"
-  :weak    => "soft and 4-6 cells off, or hard and 10-12 cells off"
-  :faint   => "soft and 7+ cells off, or hard and 13+ cells off"
+  :violent => "hard 1-3 cells off"
+  :strong  => "hard 4-6 cells off"
+  :clear   => "soft 1-3 cells off, or hard 7-9 cells off"
+  :weak    => "soft 4-6 cells off, or hard 10-12 cells off"
+  :faint   => "soft 7+ cells off, or hard 13+ cells off"
 }
 
 const player = Fish { head: at("B2"), heading: :east }
@@ -45,6 +45,6 @@ test "each kind of move is put in words" {
   expect narrate(duel.play(:stroke(:soft, :east), :still).player)
     == ["You make a soft stroke east."]
   expect narrate(duel.play(:glide, :stroke(:hard, :south)).player)
-    == ["You glide east.", "A violent ripple from the south-east: hard and 1-3 cells off."]
+    == ["You glide east.", "A violent ripple from the south-east: hard 1-3 cells off."]
   expect narrate(duel.play(:still, :still).player) == ["You keep still."]
 }
