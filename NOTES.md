@@ -16,3 +16,28 @@ SPEC.md is a brief, so these were decided here.
 5. I sense my surroundings only by swimming, and I'm never shown what my fish hasn't felt.
 6. The same seed and the same moves give the same duel, in a pool where I can reach all the water.
 7. The replay shows where both fish really went, and leaves out no near miss.
+
+## Other rules
+- The pool is 15 cells by 9, with 24 of rock. It has no dead ends, and no two cells are more than 30
+  apart by water. Its edge counts as rock.
+- The fish start at rest, with their heads at least 9 cells apart in columns plus rows. The computer
+  knows that much.
+- A fish's tail is in the cell that its head last left. It may turn right round.
+- Paths go north, east, south and west, and never diagonally.
+- A turn has three beats. In each, the ripples spread by a cell, and then a fish that's still moving
+  swims a cell. So a hard stroke takes two beats, and a soft stroke or a glide takes the first.
+- A fish tags by swimming at the cell where the other's tail is as that beat begins.
+- Rock stops a fish and ends its glide. So does swimming at the other's head, or at the same cell as
+  the other. A fish that's bumped swims on, and both feel each other.
+- A stroke that's blocked still makes its ripple, and still feels around.
+- A glide with no speed left is the same as keeping still. Keeping still ends a glide.
+- A fish feels around it at the end of its move. If it feels either end of the other, it learns both.
+- A fish feels ripples with its head, even while it's still, and never feels its own.
+- A ripple is felt from the sides on which its shortest paths enter the cell: "north-east" if from
+  both north and east. Of two opposite sides, north or west wins.
+- A ripple is violent, strong, clear, weak or faint. Within 3 cells, a hard stroke's is violent and a
+  soft one's is clear. Each 3 cells more take off a grade.
+- A near miss is a turn in which a head is within 2 cells of water of the other's tail after some
+  beat, and that fish doesn't tag.
+- The end of the input counts as `quit`. The replay is shown after a quit too.
+- A line that isn't a move, even an empty one, doesn't use up a turn.
