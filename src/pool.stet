@@ -51,9 +51,7 @@ pub fn Pool.distances_from(self, from: Cell) -> Distances {
   loop {
     invariant is_flooded(distances, self, from, radius)
 
-    spec before = distances
     has_grown = add_ring(self, edit distances, radius)
-    proof ring_floods(before, distances, self, from, radius)
     if not has_grown {
       proof flood_is_over(distances, self, from, radius)
       return distances

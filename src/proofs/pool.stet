@@ -51,17 +51,6 @@ proof fn more_steps_suffice(pool: Pool, from: Cell, to: Cell, steps: Int, more: 
   }
 }
 
-proof fn ring_floods(before: Distances, after: Distances, pool: Pool, from: Cell, radius: Size) {
-  require is_flooded(before, pool, from, radius), has_new_ring(before, after, pool, radius)
-  claim is_flooded(after, pool, from, radius + 1)
-
-  prove every cell: Cell {
-    if pool.is_water[cell] and before[cell] is none {
-      touches_ring(before, cell, radius) == has_path(pool, from, cell, radius + 1)
-    }
-  }
-}
-
 proof fn no_further(pool: Pool, from: Cell, to: Cell, radius: Size, steps: Int) {
   require every cell: Cell {
     if has_path(pool, from, cell, radius + 1) { has_path(pool, from, cell, radius) }
@@ -76,8 +65,6 @@ proof fn no_further(pool: Pool, from: Cell, to: Cell, radius: Size, steps: Int) 
     } by {
       no_further(pool, from, before, radius, steps - 1)
     }
-
-    prove if has_path(pool, from, to, steps) { has_path(pool, from, to, radius + 1) }
   }
 }
 
