@@ -19,7 +19,7 @@ pub data Cave { pool: Pool, player: Fish, computer: Fish }
 pub fn Cave.new(seed: Seed) -> Cave {
   var rng = random.stream(seed, 0)
   var pool = rocky_pool(edit rng)
-  while has_too_long_a_path(pool) { pool = rocky_pool(edit rng) }
+  while has_a_pocket(pool) or has_too_long_a_path(pool) { pool = rocky_pool(edit rng) }
   places = resting_places(pool)
   loop {
     player = places[rng.below(places.size)]
@@ -54,13 +54,30 @@ fn add_ridge(edit pool: Pool, length: Int, edit rng: random.Rng) {
   }
 }
 
-// All the water is connected, and there's no dead end for a fish to hide its tail in.
+// All the water is connected, and each cell of it has two exits. That still allows a pocket.
 fn is_good_for_a_chase(pool: Pool) -> Bool {
-  first = pool.is_water.find(true) else return false
-  distances = pool.distances_from(first)
   for cell in 0..cell_count {
     exits = Direction.all.count(way => pool.water_beside(cell, way) is not none)
-    if pool.is_water[cell] and (distances[cell] is none or exits < 2) { return false }
+    if pool.is_water[cell] and exits < 2 { return false }
+  }
+
+  is_connected(pool)
+}
+
+// Whether a fish's head could plug the only way to some of the water, and so hide its tail there.
+fn has_a_pocket(pool: Pool) -> Bool {
+  for plug in 0..cell_count {
+    if not is_connected(pool.with_rock_at(plug)) { return true }
+  }
+
+  false
+}
+
+fn is_connected(pool: Pool) -> Bool {
+  first = pool.is_water.find(true) else return true
+  distances = pool.distances_from(first)
+  for cell in 0..cell_count {
+    if pool.is_water[cell] and distances[cell] is none { return false }
   }
 
   true

@@ -1,8 +1,18 @@
-import ./helpers { plain_distances, pool_with_rocks }
+import ./helpers { at, plain_distances, pool_with_rocks }
 
 test "a seed always gives the same cave, and the next seed another" (seed: u32) {
   expect Cave(seed) == Cave(seed)
   expect Cave(seed).pool != Cave(u64(seed) + 1).pool
+}
+
+test "a seed gives the cave that it gave in earlier versions" {
+  expect Cave(2) == Cave {
+    pool: pool_with_rocks(
+      "K1 K2 M2 N2 G3 H3 A4 C4 F4 G4 H4 C5 M5 C6 H6 M6 C7 H7 B8 C8 F8 F9 J9 K9"
+    ),
+    player: Fish { head: at("B2"), heading: :south },
+    computer: Fish { head: at("K5"), heading: :south },
+  }
 }
 
 test "the fish start apart, at rest, and can reach all the water" (seed: Seed) {
@@ -18,6 +28,30 @@ test "the fish start apart, at rest, and can reach all the water" (seed: Seed) {
 test "there are no dead ends" (seed: Seed) {
   places = resting_places(Cave(seed).pool)
   expect places.all(place => places.count(other => other.head == place.head) >= 2)
+}
+
+// Whether every tail can be reached from all the water, without going through that fish's head.
+fn has_no_hiding_place(pool: Pool) -> Bool {
+  resting_places(pool).all(fish => {
+    var blocked = pool
+    blocked.is_water[fish.head] = false
+    plain_distances(blocked, fish.tail()).size == 135 - 24 - 1
+  })
+}
+
+test "wherever a fish lies, the other can get to its tail" (seed: Seed) {
+  set_time_limit(120s)
+  expect has_no_hiding_place(Cave(seed).pool)
+}
+
+test "seed 110 no longer starts the player with its tail in a pocket" {
+  expect has_no_hiding_place(Cave(110).pool)
+}
+
+test "a pocket is found, though each of its cells has two exits" {
+  // This was the pool of seed 110. A head at O8 plugs all the water to its north.
+  pool = pool_with_rocks("E1 K1 L1 I2 K2 L2 G3 H3 I3 M3 I4 M4 M5 N5 L6 M6 N6 L7 M7 N7 C8 F8 G8 C9")
+  expect is_good_for_a_chase(pool) and has_a_pocket(pool) and not has_no_hiding_place(pool)
 }
 
 test "no ripple has more than 30 cells to go" (seed: Seed) {

@@ -53,9 +53,22 @@ test "it soon catches a fish that swims at random" {
   expect wins >= 10
 }
 
-// With seed 95, an earlier computer lay in a far corner for ever.
 test "it searches out a fish that never moves" {
   set_time_limit(120s)
-  seed = each(0, 1, 2, 95)
+  seed = each(0, 1, 2, 95, 110)
   expect hunt(Cave(u64(seed)), seed, 100, () => Move.still) == :computer_tags
+}
+
+// In this cave, which used to be seed 95's, an earlier computer lay in a far corner for ever.
+test "it leaves a far corner to search" {
+  set_time_limit(120s)
+  cave = Cave {
+    pool: pool_with_rocks(
+      "C1 D1 H1 I1 C2 D2 H2 I2 C3 D3 E3 H3 C4 D4 E4 E5 N5 O5 E6 F6 G6 H6 I7 I8"
+    ),
+    player: Fish { head: at("G8"), heading: :west },
+    computer: Fish { head: at("J1"), heading: :west },
+  }
+
+  expect hunt(cave, 95, 100, () => Move.still) == :computer_tags
 }

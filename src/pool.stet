@@ -11,6 +11,12 @@ pub fn Pool.water_beside(self, cell: Cell, direction: Direction) -> Cell? {
   if @is_water[next] { next } else { none }
 }
 
+pub fn Pool.with_rock_at(self, cell: Cell) -> Pool {
+  var pool = self
+  pool.is_water[cell] = false
+  pool
+}
+
 // There's a path of at most this many steps, on which every cell is water. The rules about ripples
 // and senses are stated in these terms.
 pub spec fn has_path(pool: Pool, from: Cell, to: Cell, steps: Int) -> Bool {
