@@ -2,7 +2,7 @@
 import random
 import ./fish { Fish }
 import ./grid { Cell, Direction, cell_count, neighbor, open_distance, opposite }
-import ./pool { Pool }
+import ./pool { Pool, has_path, is_one_body, paths_meet }
 
 pub type Seed = u64
 
@@ -16,7 +16,25 @@ const longest_ridge = 4
 
 pub data Cave { pool: Pool, player: Fish, computer: Fish }
 
-pub fn Cave.new(seed: Seed) -> Cave {
+pub fn Cave.new(seed: Seed) -> Cave uses nothing {
+  // A fish can get from any water to any other in 30 steps.
+  claim every from: Cell {
+    every to: Cell {
+      if result.pool.is_water[from] and result.pool.is_water[to] {
+        has_path(result.pool, from, to, 30)
+      }
+    }
+  }
+
+  // No tail can be hidden: whichever cell a head blocks, there's a way round it.
+  claim every head: Cell { is_one_body(result.pool.with_rock_at(head)) }
+
+  // The fish start in water, at rest and well apart.
+  claim result.player.is_in_water(result.pool) and result.computer.is_in_water(result.pool)
+  claim result.player.momentum == 0 and result.computer.momentum == 0
+  claim open_distance(result.player.head, result.computer.head) >= 9
+  claim result.player.is_clear_of(result.computer)
+
   var rng = random.stream(seed, 0)
   var pool = rocky_pool(edit rng)
   while has_a_pocket(pool) or has_too_long_a_path(pool) { pool = rocky_pool(edit rng) }
@@ -31,8 +49,12 @@ pub fn Cave.new(seed: Seed) -> Cave {
 }
 
 fn rocky_pool(edit rng: random.Rng) -> Pool {
+  claim is_one_body(result)
+
   var pool = Pool {}, rocks = 0
   while rocks < rock_count {
+    invariant rocks == 0 or is_one_body(pool)
+
     var proposed = pool
     add_ridge(edit proposed, min(2 + rng.below(longest_ridge - 1), rock_count - rocks), edit rng)
     if is_good_for_a_chase(proposed) {
@@ -56,6 +78,8 @@ fn add_ridge(edit pool: Pool, length: Int, edit rng: random.Rng) {
 
 // All the water is connected, and each cell of it has two exits. That still allows a pocket.
 fn is_good_for_a_chase(pool: Pool) -> Bool {
+  claim if result { is_one_body(pool) }
+
   for cell in 0..cell_count {
     exits = Direction.all.count(way => pool.water_beside(cell, way) is not none)
     if pool.is_water[cell] and exits < 2 { return false }
@@ -66,6 +90,8 @@ fn is_good_for_a_chase(pool: Pool) -> Bool {
 
 // Whether a fish's head could plug the only way to some of the water, and so hide its tail there.
 fn has_a_pocket(pool: Pool) -> Bool {
+  claim result or every plug: Cell { is_one_body(pool.with_rock_at(plug)) }
+
   for plug in 0..cell_count {
     if not is_connected(pool.with_rock_at(plug)) { return true }
   }
@@ -74,16 +100,27 @@ fn has_a_pocket(pool: Pool) -> Bool {
 }
 
 fn is_connected(pool: Pool) -> Bool {
+  claim if result { is_one_body(pool) }
+
   first = pool.is_water.find(true) else return true
   distances = pool.distances_from(first)
   for cell in 0..cell_count {
     if pool.is_water[cell] and distances[cell] is none { return false }
   }
 
+  proof paths_meet(pool, first, distances)
   true
 }
 
 fn has_too_long_a_path(pool: Pool) -> Bool {
+  claim result or every from: Cell {
+    every to: Cell {
+      every steps: Int {
+        if has_path(pool, from, to, steps) { has_path(pool, from, to, longest_path) }
+      }
+    }
+  }
+
   for cell in 0..cell_count {
     if pool.distances_from(cell).any(distance => distance is some(steps) and steps > longest_path) {
       return true
@@ -95,6 +132,8 @@ fn has_too_long_a_path(pool: Pool) -> Bool {
 
 // Every way that a fish can lie still in this pool.
 pub fn resting_places(pool: Pool) -> List<Fish> {
+  claim every fish in result { fish.is_in_water(pool) and fish.momentum == 0 }
+
   var places = List<Fish>()
   for head in 0..cell_count {
     for heading in Direction.all {

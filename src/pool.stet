@@ -1,5 +1,5 @@
 // Rock and water, and the shortest ways through the water.
-import ./grid { Cell, Direction, cell_count, neighbor }
+import ./grid { Cell, Direction, cell_count, neighbor, opposite }
 
 part proofs/pool
 
@@ -12,6 +12,10 @@ pub fn Pool.water_beside(self, cell: Cell, direction: Direction) -> Cell? {
 }
 
 pub fn Pool.with_rock_at(self, cell: Cell) -> Pool {
+  claim every other: Cell {
+    result.is_water[other] == (@is_water[other] and other != cell)
+  }
+
   var pool = self
   pool.is_water[cell] = false
   pool
@@ -32,6 +36,17 @@ pub spec fn has_path(pool: Pool, from: Cell, to: Cell, steps: Int) -> Bool {
 // The shortest water path has exactly this many steps.
 pub spec fn is_shortest(pool: Pool, from: Cell, to: Cell, steps: Int) -> Bool {
   has_path(pool, from, to, steps) and not has_path(pool, from, to, steps - 1)
+}
+
+// There's a water path between any two cells of water.
+pub spec fn is_one_body(pool: Pool) -> Bool {
+  every from: Cell {
+    every to: Cell {
+      if pool.is_water[from] and pool.is_water[to] {
+        any steps: Int { has_path(pool, from, to, steps) }
+      }
+    }
+  }
 }
 
 // For each cell, the steps in the shortest water path to it, or none if there's no such path.

@@ -1,4 +1,4 @@
-// Why flooding the pool finds the shortest paths.
+// Why flooding the pool finds the shortest paths, and shows that its water is all connected.
 part of pool
 
 // The distances are right as far as this radius, and nothing beyond it is marked.
@@ -78,5 +78,66 @@ proof fn flood_is_over(distances: Distances, pool: Pool, from: Cell, radius: Siz
     }
   } by {
     no_further(pool, from, cell, radius, steps)
+  }
+}
+
+proof fn paths_join(pool: Pool, from: Cell, via: Cell, to: Cell, first: Int, second: Int) {
+  require has_path(pool, from, via, first), has_path(pool, via, to, second)
+  claim has_path(pool, from, to, first + second)
+  decreases second
+
+  if to != via {
+    prove every before: Cell {
+      if has_path(pool, via, before, second - 1) {
+        has_path(pool, from, before, first + second - 1)
+      }
+    } by {
+      paths_join(pool, from, via, before, first, second - 1)
+    }
+  }
+}
+
+proof fn path_reverses(pool: Pool, from: Cell, to: Cell, steps: Int) {
+  require has_path(pool, from, to, steps)
+  claim has_path(pool, to, from, steps)
+  decreases steps
+
+  if to != from {
+    prove every side: Direction {
+      if neighbor(to, side) is some(before) and has_path(pool, from, before, steps - 1) {
+        has_path(pool, to, from, steps)
+      }
+    } by {
+      if neighbor(to, side) is some(before) and has_path(pool, from, before, steps - 1) {
+        path_reverses(pool, from, before, steps - 1)
+        prove neighbor(before, opposite(side)) == to
+        prove has_path(pool, to, to, 0)
+        prove has_path(pool, to, before, 1)
+        paths_join(pool, to, before, from, 1, steps - 1)
+      }
+    }
+  }
+}
+
+// If one flood reaches all the water, any two cells are joined by way of where it began.
+pub proof fn paths_meet(pool: Pool, hub: Cell, distances: Distances) {
+  require are_shortest(distances, pool, hub)
+  require every cell: Cell {
+    if pool.is_water[cell] { distances[cell] is not none }
+  }
+
+  claim is_one_body(pool)
+
+  prove every from: Cell {
+    every to: Cell {
+      if distances[from] is some(back) and distances[to] is some(out) {
+        has_path(pool, from, to, back + out)
+      }
+    }
+  } by {
+    if distances[from] is some(back) and distances[to] is some(out) {
+      path_reverses(pool, hub, from, back)
+      paths_join(pool, from, hub, to, back, out)
+    }
   }
 }
