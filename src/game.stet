@@ -18,17 +18,38 @@ pub type Game {
   hunter: Hunter,
 }
 
-pub fn Game.new(seed: Seed) -> Game { Game.in_cave(Cave(seed), random.stream(seed, 1)) }
+pub fn Game.new(seed: Seed) -> Game uses nothing {
+  Game.in_cave(Cave(seed), random.stream(seed, 1))
+}
 
 pub fn Game.in_cave(cave: Cave, take whims: random.Rng) -> Game {
+  // The computer starts out knowing only its own place.
+  claim identical(result.hunter, Hunter(cave.computer, old whims))
+
+  // The duel starts where the replay will say that it did.
+  claim result.cave == cave and result.history.is_empty() and result.duel == Duel(cave)
+
   Game { cave, history: [], duel: Duel(cave), hunter: Hunter(cave.computer, whims) }
 }
 
 pub fn Game.ending(self) -> Ending? { @history.last()?.turn.ending }
 
 // Returns what the player's fish felt.
-pub fn Game.play(edit self, move: Move) -> Report {
+pub fn Game.play(edit self, move: Move) -> Report uses nothing {
   require @ending() is none
+
+  // One turn of the duel is played, with the player's move, and the player gets its own report.
+  claim @history.last() is some(played)
+    and (@duel, played.turn) == after_turn(old @duel, move, played.turn.computer.move)
+    and result == played.turn.player
+
+  // The replay is given that turn, the computer's map, and the ripples that are heading for the
+  // computer. Nothing that it had is changed.
+  claim @history.last() is some(played)
+    and identical(@history, old @history + [played])
+    and identical(played.map, @hunter.belief.map())
+    and played.crests == @duel.computer.inbound.crests()
+  claim @cave == old @cave
 
   // The computer steers only by what it has felt. Its move, and its state afterwards, follow from
   // its state before and its own report, and not from the pool, the player or the player's move.
@@ -45,6 +66,11 @@ pub fn Game.play(edit self, move: Move) -> Report {
   })
 
   turn.player
+}
+
+fn after_turn(take duel: Duel, player_move: Move, computer_move: Move) -> (Duel, Turn) {
+  turn = duel.play(player_move, computer_move)
+  (duel, turn)
 }
 
 fn choice_of(take hunter: Hunter) -> Move { hunter.choose() }

@@ -1,5 +1,7 @@
 import ./fish { Fish, all_moves }
+import ./grid { cell_name }
 import ./helpers { at, pool_with_rocks }
+import ./pool { Pool }
 
 fn played(take game: Game, moves: [Move]) -> Game {
   for move in moves {
@@ -35,4 +37,34 @@ test "until it feels a difference, the computer does the same in two different c
   other = played(Game.in_cave(south, whims), [:glide, :still, :glide, :still]).history
   expect one.map(played => played.turn.computer) == other.map(played => played.turn.computer)
   expect one.map(played => played.map) == other.map(played => played.map)
+}
+
+// The computer is 22 cells from the player, so nothing reaches it in the first few turns.
+fn far_apart() -> Game {
+  cave = Cave {
+    pool: Pool {},
+    player: Fish { head: at("A1"), heading: :west },
+    computer: Fish { head: at("O9"), heading: :east },
+  }
+
+  Game.in_cave(cave, random.new(1))
+}
+
+test "the crests are those of the player's ripples, and not the computer's" {
+  history = played(far_apart(), [:still, :stroke(:soft, :south), :glide]).history
+  expect history.any(played => played.turn.computer.move is :stroke(_, _))
+  expect history.map(played => played.crests.map(cell_name).join(" "))
+    == ["", "D1 C2 B3 A4", "G1 F2 E3 D4 C5 B6 A7"]
+}
+
+test "a still player is told of the computer's ripples, and the computer of none" {
+  var game = far_apart(), felt = 0
+  while game.ending() is none and game.history.size < 30 and felt < 2 {
+    report = game.play(:still)
+    turn = game.history[game.history.size - 1].turn
+    expect report == turn.player and turn.computer.feelings == []
+    felt += report.feelings.size
+  }
+
+  expect felt >= 2
 }

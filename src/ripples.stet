@@ -121,6 +121,11 @@ pub fn Inbound.spread(edit self, next: Cell) -> List<Arrival> {
 
 // The cells that one of these ripples has just reached.
 pub fn Inbound.crests(self) -> List<Cell> {
+  claim every cell: Cell {
+    result.has(cell)
+      == any ripple in @ripples { is_shortest(@pool, ripple.origin, cell, ripple.age) }
+  }
+
   var cells = List<Cell>()
   for cell in 0..cell_count {
     if @ripples.any(ripple => ripple.is_at(cell)) { cells.push(cell) }
