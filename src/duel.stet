@@ -1,9 +1,12 @@
 // The true state of a duel, which neither fish can see, and the playing of one turn.
 import ./cave { Cave }
-import ./fish { Fish, Move, Swimmer, is_one_beat_on, swim_beat }
+import ./fish { Fish, Move, Obstacle, Swimmer, is_one_beat_on, swim_beat }
+import ./grid { Cell, neighbor }
 import ./pool { Pool }
 import ./ripples { Feeling, Inbound, beats_per_turn }
-import ./senses { Report, feel_around, reach }
+import ./senses { Report, feel_around, has_fish_in_reach, has_terrain_in_reach, reach }
+
+part proofs/duel
 
 pub type Ending = player_tags | computer_tags | both_tag
 
@@ -57,6 +60,20 @@ pub fn Duel.play(edit self, player_move: Move, computer_move: Move) -> Turn {
   // A fish that keeps still feels neither water nor rock.
   claim if player_move is :still { is_blind(result.player) }
   claim if computer_move is :still { is_blind(result.computer) }
+
+  // Each fish feels just what's within its move's range, and the other fish if they've touched.
+  claim feels_rightly(@pool, old @player.fish, result.player, result.computer)
+  claim feels_rightly(@pool, old @computer.fish, result.computer, result.player)
+
+  // A fish is only stopped by what it really swam at, so a touch is never made up.
+  claim stops_rightly(@pool, old @player.fish, result.player, old @computer.fish, result.computer)
+  claim stops_rightly(@pool, old @computer.fish, result.computer, old @player.fish, result.player)
+
+  // A fish that tags wins, or draws if the other tags too.
+  claim (result.ending is some(:player_tags | :both_tag)) == (result.player.obstacle == :tail)
+  claim (result.ending is some(:computer_tags | :both_tag)) == (result.computer.obstacle == :tail)
+
+  claim result.player.fish == @player.fish and result.computer.fish == @computer.fish
   claim @pool == old @pool
   claim result.player.move == player_move and result.computer.move == computer_move
 
@@ -65,7 +82,16 @@ pub fn Duel.play(edit self, player_move: Move, computer_move: Move) -> Turn {
   if computer_move is :stroke(stroke, _) { player.inbound.add(@computer.fish.head, stroke) }
 
   var beats = List<Positions>(), ending: Ending? = none
+  spec starts = (player.swimmer, computer.swimmer)
   while beats.size < beats_per_turn and ending is none {
+    invariant are_mid_turn(@pool, starts, (player.swimmer, computer.swimmer), beats.size)
+    invariant player.feelings.size + player.inbound.ripples.size
+      == @player.inbound.ripples.size + ripples_made(computer_move)
+    invariant computer.feelings.size + computer.inbound.ripples.size
+      == @computer.inbound.ripples.size + ripples_made(player_move)
+    invariant ending == ending_of(player.swimmer.has_tagged(), computer.swimmer.has_tagged())
+
+    proof one_more_beat(@pool, starts, (player.swimmer, computer.swimmer), beats.size)
     (one, other) = swim_beat(@pool, player.swimmer, computer.swimmer)
     player.advance(one)
     computer.advance(other)
@@ -86,6 +112,51 @@ pub fn Duel.play(edit self, player_move: Move, computer_move: Move) -> Turn {
 
 spec fn is_blind(report: Report) -> Bool {
   report.surroundings.water.is_empty() and report.surroundings.rock.is_empty()
+}
+
+// How far a move feels, as README.md gives it. `start` is the fish before the move.
+spec fn range_of(start: Fish, move: Move) -> Int {
+  match move {
+    :stroke(stroke, _) => if stroke is :hard { 1 } else { 2 }
+    :glide => if start.momentum > 0 { 2 } else { 0 }
+    :still => 0
+  }
+}
+
+spec fn is_a_fish(obstacle: Obstacle?) -> Bool { obstacle is some(:head | :tail) }
+
+spec fn feels_rightly(pool: Pool, start: Fish, own: Report, other: Report) -> Bool {
+  range = range_of(start, own.move)
+  has_touched = is_a_fish(own.obstacle) or is_a_fish(other.obstacle)
+  has_terrain_in_reach(own.surroundings, pool, own.fish.head, range)
+    and has_fish_in_reach(own.surroundings, pool, own.fish.head, range, other.fish, has_touched)
+}
+
+// The cell that a fish would have swum into next.
+spec fn cell_ahead(start: Fish, report: Report) -> Cell? {
+  neighbor(report.fish.head, if report.move is :stroke(_, way) { way } else { start.heading })
+}
+
+// A bumped fish may have swum on, so its head may have left the cell where the two met.
+spec fn stops_rightly(
+  pool: Pool,
+  start: Fish,
+  own: Report,
+  other_start: Fish,
+  other: Report,
+) -> Bool {
+  obstacle = own.obstacle else return true
+  if range_of(start, own.move) == 0 { return false }
+  cell = cell_ahead(start, own) else return obstacle is :rock
+  match obstacle {
+    :rock => not pool.is_water[cell]
+    :tail => cell == other.fish.tail()
+    :head => pool.is_water[cell]
+      and (cell == other_start.head
+        or cell == other.fish.head
+        or cell == other.fish.tail()
+        or (is_a_fish(other.obstacle) and cell == cell_ahead(other_start, other)))
+  }
 }
 
 // A side during a turn.

@@ -137,3 +137,21 @@ test "a hard stroke feels one cell around, and a soft stroke or a glide feels tw
   expect moves.map(move => duel.play(move, :still).player.surroundings.water.size)
     == [5, 13, 13, 13, 0]
 }
+
+test "the computer feels no farther than the player does" {
+  var duel =
+    duel_between(Fish { head: at("O1"), heading: :east }, Fish { head: at("C5"), heading: :east })
+  moves: List<Move> = [:stroke(:hard, :east), :glide, :stroke(:soft, :east), :glide, :glide]
+  expect moves.map(move => duel.play(:still, move).computer.surroundings.water.size)
+    == [5, 13, 13, 13, 0]
+}
+
+test "hitting rock isn't a touch, for either fish" {
+  var duel =
+    duel_between(Fish { head: at("A1"), heading: :west }, Fish { head: at("O1"), heading: :east })
+  into_rock = Move.stroke(:soft, :north)
+  (player, computer) = each((into_rock, Move.still), (Move.still, into_rock))
+  turn = duel.play(player, computer)
+  expect turn.player.obstacle == :rock or turn.computer.obstacle == :rock
+  expect turn.player.surroundings.other is none and turn.computer.surroundings.other is none
+}

@@ -10,6 +10,8 @@ pub data Fish { head: Cell, heading: Direction, momentum: Momentum = 0 }
   where neighbor(head, opposite(heading)) is not none
 
 pub fn Fish.tail(self) -> Cell {
+  claim neighbor(result, @heading) == @head
+
   neighbor(@head, opposite(@heading)) else panic("a fish's tail is in the pool")
 }
 

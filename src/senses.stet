@@ -33,6 +33,39 @@ spec fn is_in_reach(pool: Pool, head: Cell, cell: Cell, range: Int) -> Bool {
   range > 0 and has_path(pool, head, cell, range)
 }
 
+spec fn is_rock_in_reach(pool: Pool, head: Cell, cell: Cell, range: Int) -> Bool {
+  not pool.is_water[cell] and any side: Direction {
+    neighbor(cell, side) is some(face) and has_path(pool, head, face, range - 1)
+  }
+}
+
+// A fish feels just the water that's in reach and the rock at that water's side, and so nothing
+// behind rock.
+pub spec fn has_terrain_in_reach(felt: Surroundings, pool: Pool, head: Cell, range: Int) -> Bool {
+  every cell: Cell {
+    felt.water.has(cell) == is_in_reach(pool, head, cell, range)
+      and felt.rock.has(cell) == is_rock_in_reach(pool, head, cell, range)
+  }
+}
+
+// It feels the other fish just when they've touched, or that fish's head or tail is in reach.
+pub spec fn has_fish_in_reach(
+  felt: Surroundings,
+  pool: Pool,
+  head: Cell,
+  range: Int,
+  other: Fish,
+  has_touched: Bool,
+) -> Bool {
+  is_felt = has_touched
+    or is_in_reach(pool, head, other.head, range)
+    or is_in_reach(pool, head, other.tail(), range)
+  match felt.other {
+    some(seen) => is_felt and seen.head == other.head and seen.tail == other.tail()
+    none => not is_felt
+  }
+}
+
 // What a fish with its head here feels. Two fish that have touched always feel each other.
 pub fn feel_around(
   pool: Pool,
@@ -41,24 +74,21 @@ pub fn feel_around(
   other: Fish,
   has_touched: Bool,
 ) -> Surroundings {
-  // It feels the water that's in reach and the rock at that water's side, and nothing behind rock.
-  claim every cell in result.water { is_in_reach(pool, head, cell, range) }
-  claim every cell in result.rock {
-    not pool.is_water[cell] and any side: Direction {
-      neighbor(cell, side) is some(face) and has_path(pool, head, face, range - 1)
-    }
-  }
-
-  // It feels the other fish just when they've touched, or that fish's head or tail is in reach.
-  claim (result.other is not none)
-    == (has_touched
-      or is_in_reach(pool, head, other.head, range)
-      or is_in_reach(pool, head, other.tail(), range))
-  claim if result.other is some(seen) { seen.head == other.head and seen.tail == other.tail() }
+  claim has_terrain_in_reach(result, pool, head, range)
+  claim has_fish_in_reach(result, pool, head, range, other, has_touched)
+  claim if range == 0 { result.water.is_empty() and result.rock.is_empty() }
 
   distances = pool.distances_from(head)
   var water = List<Cell>(), rock = List<Cell>()
   for cell in 0..cell_count {
+    invariant every done: Cell {
+      water.has(done) == (done < cell and is_in_reach(pool, head, done, range))
+    }
+
+    invariant every done: Cell {
+      rock.has(done) == (done < cell and is_rock_in_reach(pool, head, done, range))
+    }
+
     if range > 0 and is_within(distances, cell, range) { water.push(cell) }
     if not pool.is_water[cell] and has_face_within(distances, cell, range - 1) { rock.push(cell) }
   }
