@@ -73,6 +73,10 @@ pub fn Duel.play(edit self, player_move: Move, computer_move: Move) -> Turn {
   claim (result.ending is some(:player_tags | :both_tag)) == (result.player.obstacle == :tail)
   claim (result.ending is some(:computer_tags | :both_tag)) == (result.computer.obstacle == :tail)
 
+  // The beats lead from where the fish were to where they are, a cell at a time and through water.
+  claim is_a_swim(@pool, old @positions(), result.beats) and result.beats.last() == @positions()
+  claim result.beats.size == 3 or (result.beats.size < 3 and result.ending is not none)
+
   claim result.player.fish == @player.fish and result.computer.fish == @computer.fish
   claim @pool == old @pool
   claim result.player.move == player_move and result.computer.move == computer_move
@@ -89,6 +93,10 @@ pub fn Duel.play(edit self, player_move: Move, computer_move: Move) -> Turn {
       == @player.inbound.ripples.size + ripples_made(computer_move)
     invariant computer.feelings.size + computer.inbound.ripples.size
       == @computer.inbound.ripples.size + ripples_made(player_move)
+    invariant is_a_swim(@pool, @positions(), beats)
+    invariant beats.is_empty()
+      or beats.last() == Positions { player: player.swimmer.fish, computer: computer.swimmer.fish }
+    invariant not beats.is_empty() or (player.swimmer, computer.swimmer) == starts
     invariant ending == ending_of(player.swimmer.has_tagged(), computer.swimmer.has_tagged())
 
     proof one_more_beat(@pool, starts, (player.swimmer, computer.swimmer), beats.size)
@@ -108,6 +116,24 @@ pub fn Duel.play(edit self, player_move: Move, computer_move: Move) -> Turn {
 
   (@player, @computer) = (player.side(), computer.side())
   turn
+}
+
+spec fn Duel.positions(self) -> Positions {
+  Positions { player: @player.fish, computer: @computer.fish }
+}
+
+spec fn is_a_swim(pool: Pool, start: Positions, beats: [Positions]) -> Bool {
+  every at in 0..beats.size {
+    is_a_beat(pool, if at == 0 { start } else { beats[at - 1] }, beats[at])
+  }
+}
+
+spec fn is_a_beat(pool: Pool, before: Positions, after: Positions) -> Bool {
+  is_one_beat_on(before.player, after.player)
+    and is_one_beat_on(before.computer, after.computer)
+    and after.player.is_in_water(pool)
+    and after.computer.is_in_water(pool)
+    and after.player.is_clear_of(after.computer)
 }
 
 spec fn is_blind(report: Report) -> Bool {

@@ -1,5 +1,6 @@
 // The moments when one fish's head came close to the other's tail, and didn't tag it.
 import ./duel { Positions, Turn }
+import ./fish { Fish }
 import ./grid { Cell }
 import ./pool { Pool, has_path, is_shortest }
 import ./senses { Report }
@@ -27,14 +28,34 @@ fn head_and_tail(beat: Positions, hunter: Who) -> (Cell, Cell) {
   }
 }
 
-spec fn is_near(pool: Pool, beat: Positions, hunter: Who) -> Bool {
-  has_path(pool, head_and_tail(beat, hunter).0, head_and_tail(beat, hunter).1, 2)
+// The specs don't use the two helpers above, so that a slip in one of those can't pass as right.
+spec fn hunter_and_prey(beat: Positions, hunter: Who) -> (Fish, Fish) {
+  if hunter is :player { (beat.player, beat.computer) } else { (beat.computer, beat.player) }
+}
+
+spec fn is_within(pool: Pool, beat: Positions, hunter: Who, steps: Int) -> Bool {
+  (fish, prey) = hunter_and_prey(beat, hunter)
+  has_path(pool, fish.head, prey.tail(), steps)
 }
 
 spec fn nearly_tags(pool: Pool, turn: Turn, hunter: Who) -> Bool {
-  report_of(turn, hunter).obstacle != :tail
-    and any beat in turn.beats { is_near(pool, beat, hunter) }
+  obstacle = if hunter is :player { turn.player.obstacle } else { turn.computer.obstacle }
+  obstacle != :tail and any beat in turn.beats { is_within(pool, beat, hunter, 2) }
 }
+
+// Its cells and its gap are those of one of the turn's beats, and no beat was closer.
+spec fn is_at_its_closest(pool: Pool, turn: Turn, miss: NearMiss) -> Bool {
+  is_shortest(pool, miss.head, miss.tail, miss.gap)
+    and (any beat in turn.beats { has_its_cells(beat, miss) })
+    and every beat in turn.beats { not is_within(pool, beat, miss.hunter, miss.gap - 1) }
+}
+
+spec fn has_its_cells(beat: Positions, miss: NearMiss) -> Bool {
+  (fish, prey) = hunter_and_prey(beat, miss.hunter)
+  miss.head == fish.head and miss.tail == prey.tail()
+}
+
+spec fn rank(miss: NearMiss) -> Int { 2 * miss.turn + Int(miss.hunter) }
 
 // In the order that they happened, with at most one for each fish in each turn.
 pub fn near_misses(pool: Pool, turns: [Turn]) -> List<NearMiss> {
@@ -48,8 +69,13 @@ pub fn near_misses(pool: Pool, turns: [Turn]) -> List<NearMiss> {
   }
 
   claim every miss in result {
-    miss.turn < turns.size and nearly_tags(pool, turns[miss.turn], miss.hunter)
+    miss.turn < turns.size
+      and nearly_tags(pool, turns[miss.turn], miss.hunter)
+      and is_at_its_closest(pool, turns[miss.turn], miss)
   }
+
+  // None is listed twice.
+  claim every at in 1..result.size { rank(result[at - 1]) < rank(result[at]) }
 
   var misses = List<NearMiss>()
   for at, turn in turns {
@@ -63,7 +89,7 @@ pub fn near_misses(pool: Pool, turns: [Turn]) -> List<NearMiss> {
 fn closest(pool: Pool, at: Size, turn: Turn, hunter: Who) -> NearMiss? {
   claim (result is not none) == nearly_tags(pool, turn, hunter)
   claim if result is some(miss) {
-    miss.turn == at and miss.hunter == hunter and is_shortest(pool, miss.head, miss.tail, miss.gap)
+    miss.turn == at and miss.hunter == hunter and is_at_its_closest(pool, turn, miss)
   }
 
   if report_of(turn, hunter).obstacle == :tail { return none }
