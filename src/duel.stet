@@ -1,9 +1,9 @@
 // The true state of a duel, which neither fish can see, and the playing of one turn.
 import ./cave { Cave }
-import ./fish { Fish, Move, Obstacle, Swimmer, is_one_beat_on, swim_beat }
+import ./fish { Fish, Move, Obstacle, Stroke, Swimmer, is_one_beat_on, swim_beat }
 import ./grid { Cell, neighbor }
-import ./pool { Pool }
-import ./ripples { Feeling, Inbound, beats_per_turn }
+import ./pool { Pool, is_shortest }
+import ./ripples { Arrival, Feeling, Inbound, Ripple, are_a_beat_older, beats_per_turn }
 import ./senses { Report, feel_around, has_fish_in_reach, has_terrain_in_reach, reach }
 
 part proofs/duel
@@ -57,6 +57,23 @@ pub fn Duel.play(edit self, player_move: Move, computer_move: Move) -> Turn {
   claim result.player.feelings.size + @player.inbound.ripples.size
     == old @player.inbound.ripples.size + ripples_made(computer_move)
 
+  // A ripple starts where its stroke began, ages with each beat, and is felt by the other fish's
+  // head in the beat when its age is the shortest water path to there.
+  claim keep_time(
+    @pool,
+    sent_to(old @player, old @computer.fish, computer_move),
+    [old @player.fish.head] + result.beats.map(beat => beat.player.head),
+    result.player.feelings,
+    @player.inbound.ripples,
+  )
+  claim keep_time(
+    @pool,
+    sent_to(old @computer, old @player.fish, player_move),
+    [old @computer.fish.head] + result.beats.map(beat => beat.computer.head),
+    result.computer.feelings,
+    @computer.inbound.ripples,
+  )
+
   // A fish that keeps still feels neither water nor rock.
   claim if player_move is :still { is_blind(result.player) }
   claim if computer_move is :still { is_blind(result.computer) }
@@ -81,10 +98,8 @@ pub fn Duel.play(edit self, player_move: Move, computer_move: Move) -> Turn {
   claim @pool == old @pool
   claim result.player.move == player_move and result.computer.move == computer_move
 
-  var player = Progress(@player, player_move), computer = Progress(@computer, computer_move)
-  if player_move is :stroke(stroke, _) { computer.inbound.add(@player.fish.head, stroke) }
-  if computer_move is :stroke(stroke, _) { player.inbound.add(@computer.fish.head, stroke) }
-
+  var player = Progress(@player, player_move, @computer.fish, computer_move)
+  var computer = Progress(@computer, computer_move, @player.fish, player_move)
   var beats = List<Positions>(), ending: Ending? = none
   spec starts = (player.swimmer, computer.swimmer)
   while beats.size < beats_per_turn and ending is none {
@@ -97,6 +112,10 @@ pub fn Duel.play(edit self, player_move: Move, computer_move: Move) -> Turn {
     invariant beats.is_empty()
       or beats.last() == Positions { player: player.swimmer.fish, computer: computer.swimmer.fish }
     invariant not beats.is_empty() or (player.swimmer, computer.swimmer) == starts
+    invariant player.sent == sent_to(@player, @computer.fish, computer_move)
+    invariant computer.sent == sent_to(@computer, @player.fish, player_move)
+    invariant player.track == [@player.fish.head] + beats.map(beat => beat.player.head)
+    invariant computer.track == [@computer.fish.head] + beats.map(beat => beat.computer.head)
     invariant ending == ending_of(player.swimmer.has_tagged(), computer.swimmer.has_tagged())
 
     proof one_more_beat(@pool, starts, (player.swimmer, computer.swimmer), beats.size)
@@ -134,6 +153,70 @@ spec fn is_a_beat(pool: Pool, before: Positions, after: Positions) -> Bool {
     and after.player.is_in_water(pool)
     and after.computer.is_in_water(pool)
     and after.player.is_clear_of(after.computer)
+}
+
+// A ripple as a turn begins.
+spec data Sent { origin: Cell, stroke: Stroke, age: Int }
+
+spec fn as_sent(ripple: Ripple) -> Sent {
+  Sent { origin: ripple.origin, stroke: ripple.stroke, age: ripple.age }
+}
+
+// The ripples that are heading for a fish once the other has begun its move.
+spec fn sent_to(side: Side, other: Fish, move: Move) -> [Sent] {
+  earlier = side.inbound.ripples.map(ripple => as_sent(ripple))
+  if move is :stroke(stroke, _) {
+    earlier + [Sent { origin: other.head, stroke, age: 0 }]
+  } else {
+    earlier
+  }
+}
+
+// Each ripple is felt on time or is still on its way, and nothing else is either. `track` has the
+// listener's head at the start of the turn, and after each beat.
+spec fn keep_time(
+  pool: Pool,
+  sent: [Sent],
+  track: [Cell],
+  feelings: [Feeling],
+  remaining: [Ripple],
+) -> Bool {
+  opaque
+
+  beats = track.size - 1
+  (every feeling in feelings {
+    any ripple in sent { is_felt(pool, feeling, ripple, track) }
+  })
+    and (every later in remaining {
+      any ripple in sent { is_older(later, ripple, beats) }
+    })
+    and every ripple in sent {
+      (any feeling in feelings { is_felt(pool, feeling, ripple, track) })
+        or any later in remaining { is_older(later, ripple, beats) }
+    }
+}
+
+spec fn is_older(later: Ripple, ripple: Sent, beats: Int) -> Bool {
+  later.origin == ripple.origin
+    and later.stroke == ripple.stroke
+    and later.age == ripple.age + beats
+}
+
+spec fn is_felt(pool: Pool, feeling: Feeling, ripple: Sent, track: [Cell]) -> Bool {
+  any beat in 1..track.size {
+    is_felt_in_beat(pool, feeling, ripple.origin, ripple.age + beat, track[beat - 1], track[beat])
+  }
+}
+
+spec fn is_felt_in_beat(
+  pool: Pool,
+  feeling: Feeling,
+  origin: Cell,
+  age: Int,
+  from: Cell,
+  to: Cell,
+) -> Bool {
+  (feeling.at == from or feeling.at == to) and is_shortest(pool, origin, feeling.at, age)
 }
 
 spec fn is_blind(report: Report) -> Bool {
@@ -192,20 +275,47 @@ type Progress {
   swimmer: Swimmer,
   inbound: Inbound,
   feelings: List<Feeling>,
+  sent: ProofOnly<List<Sent>>,
+  track: ProofOnly<List<Cell>>,
 }
   claim @inbound.listener == @swimmer.fish.head and @swimmer.fish.is_in_water(@inbound.pool)
+  claim @track.last() == @swimmer.fish.head
+  claim keep_time(@inbound.pool, @sent, @track, @feelings, @inbound.ripples)
 
-fn Progress.new(side: Side, move: Move) -> Progress {
-  range = reach(move, side.fish.momentum > 0)
-  Progress { move, range, swimmer: side.fish.begin(move), inbound: side.inbound, feelings: [] }
+// Both fish have begun their moves, so a stroke by the other has sent a ripple this way.
+fn Progress.new(side: Side, move: Move, other: Fish, other_move: Move) -> Progress {
+  proved require other.head != side.fish.head
+
+  var inbound = side.inbound
+  if other_move is :stroke(stroke, _) { inbound.add(other.head, stroke) }
+  proof none_felt_yet(
+    inbound.pool,
+    sent_to(side, other, other_move),
+    side.fish.head,
+    inbound.ripples,
+  )
+  Progress {
+    move,
+    range: reach(move, side.fish.momentum > 0),
+    swimmer: side.fish.begin(move),
+    inbound,
+    feelings: [],
+    sent: proof_only(sent_to(side, other, other_move)),
+    track: proof_only([side.fish.head]),
+  }
 }
 
 fn Progress.advance(edit self, next: Swimmer) {
   proved require is_one_beat_on(@swimmer.fish, next.fish) and next.fish.is_in_water(@inbound.pool)
   claim @feelings.size + @inbound.ripples.size == old @feelings.size + old @inbound.ripples.size
+  claim @swimmer == next and @track == old @track + [next.fish.head]
 
+  spec before = self
+  arrivals = @inbound.spread(next.fish.head)
   @swimmer = next
-  @feelings += @inbound.spread(next.fish.head).map(arrival => arrival.feeling())
+  @feelings += arrivals.map(arrival => arrival.feeling())
+  @track = proof_only(@track + [next.fish.head])
+  proof one_more_spread(before, next.fish.head, arrivals, @feelings, @inbound.ripples)
 }
 
 fn Progress.report(self, other: Fish) -> Report {

@@ -55,6 +55,8 @@ pub fn Ripple.is_at(self, cell: Cell) -> Bool { @distances[cell] == @age }
 pub data Arrival { ripple: Ripple, at: Cell }
 
 pub fn Arrival.feeling(self) -> Feeling {
+  claim result.at == @at
+
   from = bearing(side => enters(@ripple.distances, @at, side))
     else panic("an arriving ripple comes from some side")
   Feeling { at: @at, from, strength: strength(@ripple.stroke, @ripple.age) }
@@ -86,6 +88,24 @@ pub fn Inbound.add(edit self, origin: Cell, stroke: Stroke) {
   @ripples.push(Ripple { origin, stroke, age: 0, distances: @pool.distances_from(origin) })
 }
 
+// What's arrived and what remains are the ripples that there were before, each a beat older.
+pub spec fn are_a_beat_older(before: [Ripple], arrivals: [Arrival], remaining: [Ripple]) -> Bool {
+  (every arrival in arrivals {
+    any ripple in before { is_a_beat_older(arrival.ripple, ripple) }
+  })
+    and (every later in remaining {
+      any ripple in before { is_a_beat_older(later, ripple) }
+    })
+    and every ripple in before {
+      (any arrival in arrivals { is_a_beat_older(arrival.ripple, ripple) })
+        or any later in remaining { is_a_beat_older(later, ripple) }
+    }
+}
+
+spec fn is_a_beat_older(later: Ripple, ripple: Ripple) -> Bool {
+  later.origin == ripple.origin and later.stroke == ripple.stroke and later.age == ripple.age + 1
+}
+
 // One beat: each ripple spreads by a cell, and then the fish's head moves to `next`, which may be
 // where it is. It can meet a ripple in either cell, so it can't swim through one without feeling
 // it.
@@ -101,10 +121,13 @@ pub fn Inbound.spread(edit self, next: Cell) -> List<Arrival> {
 
   // Each ripple is a beat older, and has either arrived or is still on its way.
   claim is_permutation(result.map(arrival => arrival.ripple) + @ripples, (old @ripples).map(older))
+  claim are_a_beat_older(old @ripples, result, @ripples)
   claim @listener == next
 
   var arrivals = List<Arrival>(), remaining = List<Ripple>()
-  for waiting in @ripples {
+  for at, waiting in @ripples {
+    invariant are_a_beat_older(@ripples[..at], arrivals, remaining)
+
     ripple = older(waiting)
     if ripple.is_at(@listener) {
       arrivals.push(Arrival { ripple, at: @listener })

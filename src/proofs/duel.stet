@@ -60,3 +60,29 @@ proof fn one_more_beat(
   require now.0.fish.is_in_water(pool), now.1.fish.is_in_water(pool)
   claim are_mid_turn(pool, starts, swim_beat(pool, now.0, now.1), beats + 1)
 }
+
+proof fn none_felt_yet(pool: Pool, sent: [Sent], head: Cell, ripples: [Ripple]) {
+  require sent == ripples.map(ripple => as_sent(ripple))
+  claim keep_time(pool, sent, [head], [], ripples)
+
+  prove every at in 0..sent.size { is_older(ripples[at], sent[at], 0) }
+}
+
+proof fn one_more_spread(
+  before: Progress,
+  head: Cell,
+  arrivals: [Arrival],
+  feelings: [Feeling],
+  remaining: [Ripple],
+) {
+  require are_a_beat_older(before.inbound.ripples, arrivals, remaining)
+  require every arrival in arrivals {
+    is_shortest(before.inbound.pool, arrival.ripple.origin, arrival.at, arrival.ripple.age)
+      and (arrival.at == before.swimmer.fish.head or arrival.at == head)
+  }
+
+  require feelings.size == before.feelings.size + arrivals.size
+  require feelings[..before.feelings.size] == before.feelings
+  require every at in 0..arrivals.size { feelings[before.feelings.size + at].at == arrivals[at].at }
+  claim keep_time(before.inbound.pool, before.sent, before.track + [head], feelings, remaining)
+}
