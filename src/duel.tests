@@ -1,6 +1,7 @@
 import random
-import ./cave { Seed }
-import ./fish { Stroke, all_moves }
+import ./cave { Seed, resting_places }
+import ./fish { all_moves }
+import ./grid { Direction, open_distance }
 import ./helpers { at, plain_distances, pool_with_rocks }
 import ./ripples { Strength }
 
@@ -154,4 +155,74 @@ test "hitting rock isn't a touch, for either fish" {
   turn = duel.play(player, computer)
   expect turn.player.obstacle == :rock or turn.computer.obstacle == :rock
   expect turn.player.surroundings.other is none and turn.computer.surroundings.other is none
+}
+
+// A fish in the plain model of NOTES.md's rules for swimming. A spot is a column and a row.
+type Spot = (Int, Int)
+data Body { head: Spot, tail: Spot, glides: Int }
+data Swum { body: Body, step: Spot, cells: Int, obstacle: Obstacle? = none }
+
+fn body_of(fish: Fish) -> Body {
+  (head, tail) = (fish.head, fish.tail())
+  Body { head: (head % 15, head / 15), tail: (tail % 15, tail / 15), glides: fish.momentum }
+}
+
+fn model_start(body: Body, move: Move) -> Swum {
+  onward = (body.head.0 - body.tail.0, body.head.1 - body.tail.1)
+  (step, cells, glides) = match move {
+    :stroke(:hard, way) => ((way.dx, way.dy), 2, 2)
+    :stroke(:soft, way) => ((way.dx, way.dy), 1, 1)
+    :glide => (onward, min(body.glides, 1), max(body.glides - 1, 0))
+    :still => (onward, 0, 0)
+  }
+
+  Swum { body: Body { ..body, glides }, step, cells }
+}
+
+fn model_aim(swum: Swum) -> Spot? {
+  if swum.cells == 0 { return none }
+  (swum.body.head.0 + swum.step.0, swum.body.head.1 + swum.step.1)
+}
+
+fn model_beat(pool: Pool, own: Swum, other: Swum) -> Swum {
+  (x, y) = model_aim(own) else return own
+  is_water = 0 <= x < 15 and 0 <= y < 9 and pool.is_water[y * 15 + x]
+  stopped = Swum { ..own, body: Body { ..own.body, glides: 0 }, cells: 0 }
+  if (x, y) == other.body.tail { return Swum { ..stopped, obstacle: :tail } }
+  if is_water and ((x, y) == other.body.head or (x, y) == model_aim(other)) {
+    return Swum { ..stopped, obstacle: :head }
+  }
+
+  if model_aim(other) == own.body.tail { return own }
+  if not is_water { return Swum { ..stopped, obstacle: :rock } }
+  Swum { ..own, body: Body { ..own.body, head: (x, y), tail: own.body.head }, cells: own.cells - 1 }
+}
+
+fn expect_the_models_turn(cave: Cave, player_move: Move, computer_move: Move) {
+  var one = model_start(body_of(cave.player), player_move)
+  var other = model_start(body_of(cave.computer), computer_move)
+  var beats = List<(Body, Body)>()
+  while beats.size < 3 and one.obstacle != :tail and other.obstacle != :tail {
+    (one, other) = (model_beat(cave.pool, one, other), model_beat(cave.pool, other, one))
+    beats.push((one.body, other.body))
+  }
+
+  var duel = Duel(cave)
+  turn = duel.play(player_move, computer_move)
+  expect turn.beats.map(beat => (body_of(beat.player), body_of(beat.computer))) == beats
+  expect (turn.player.obstacle, turn.computer.obstacle) == (one.obstacle, other.obstacle)
+}
+
+// Random duels seldom bring the fish together, so this tries each way that they can meet.
+test "at close quarters, each pair of moves goes as a plain model says" {
+  set_time_limit(120s)
+  pool = pool_with_rocks("D2")
+  player = Fish { head: at("C2"), heading: each(Direction.east, :south), momentum: 2 }
+  for place in resting_places(pool) {
+    if open_distance(place.head, player.head) > 4 or not place.is_clear_of(player) { continue }
+    cave = Cave { pool, player, computer: Fish { ..place, momentum: 1 } }
+    for player_move in all_moves {
+      for computer_move in all_moves { expect_the_models_turn(cave, player_move, computer_move) }
+    }
+  }
 }
