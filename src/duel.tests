@@ -1,8 +1,7 @@
-import random
 import ./cave { Seed, resting_places }
 import ./fish { all_moves }
 import ./grid { Direction, open_distance }
-import ./helpers { at, plain_distances, pool_with_rocks }
+import ./helpers { at, plain_distances, pool_with_rocks, random_turns }
 import ./ripples { Strength }
 
 fn duel_between(player: Fish, computer: Fish, rocks: Str = "") -> Duel {
@@ -115,11 +114,7 @@ fn feelings_in(reports: [Report]) -> List<List<(Int, Int, Int, Strength)>> {
 
 test "in a random duel, each fish feels just what a plain model says" (seed: Seed) {
   cave = Cave(seed)
-  var duel = Duel(cave), rng = random.new(seed), turns = List<Turn>()
-  while turns.size < 40 and turns.last()?.ending is none {
-    turns.push(duel.play(all_moves[rng.below(10)], all_moves[rng.below(10)]))
-  }
-
+  turns = random_turns(cave, seed, 40)
   beats = [Positions { player: cave.player, computer: cave.computer }]
     + turns.flat_map(turn => turn.beats)
   (player_track, computer_track) =

@@ -1,4 +1,8 @@
 // What the tests of several modules share.
+import random
+import ./cave { Cave, Seed }
+import ./duel { Duel, Turn }
+import ./fish { all_moves }
 import ./grid { Cell, width }
 import ./pool { Pool }
 
@@ -29,4 +33,20 @@ pub fn plain_distances(pool: Pool, from: Int) -> Map<Int, Int> {
   }
 
   distances
+}
+
+// The turns of a duel in which both fish swim at random.
+pub fn random_turns(cave: Cave, seed: Seed, most: Int) -> List<Turn> {
+  var duel = Duel(cave), rng = random.new(seed), turns = List<Turn>()
+  while turns.size < most and turns.last()?.ending is none {
+    turns.push(duel.play(all_moves[rng.below(10)], all_moves[rng.below(10)]))
+  }
+
+  turns
+}
+
+// The two characters that a picture has for a cell. `left` is the column where the picture begins.
+pub fn tile_in(picture: [Text], cell: Int, left: Int = 0) -> Text {
+  (line, start) = (picture[2 + cell / 15].char_list(), left + 3 + 2 * (cell % 15))
+  "{line[start]}{line[start + 1]}"
 }

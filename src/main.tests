@@ -65,17 +65,61 @@ test "the replay goes a turn at a time, or all at once, or stops" with scenarios
   })
 }
 
+fn line_for(move: Move) -> Text {
+  match move {
+    :stroke(stroke, way) => "{stroke.name} {way.name}\n"
+    :glide => "glide\n"
+    :still => "still\n"
+  }
+}
+
+type Moves = List<Move> where it.size <= 8
+
+test "only the player's own reports are printed until the duel is over, and then its replay" (
+  seed: Seed,
+  moves: Moves,
+) with scenarios {
+  set_time_limit(120s)
+  var game = Game(seed), logbook = Logbook(game.cave.player), input = ""
+  var expected = "TAG IN THE DARK POOL, seed {seed}\n\n{screen.help}\n"
+  for move in moves {
+    if game.ending() is not none { break }
+    expected.add("\n{logbook.picture().join("\n")}\n{logbook.prompt()}\n")
+    input.add(line_for(move))
+    _ = game.play(move)
+    report = game.history[game.history.size - 1].turn.player
+    logbook.learn(report)
+    expected.add("\n{screen.narrate(report).join("\n")}\n")
+  }
+
+  if game.ending() is none {
+    expected.add("\n{logbook.picture().join("\n")}\n{logbook.prompt()}\n")
+    input.add("quit\n")
+  }
+
+  replay = Replay { cave: game.cave, history: game.history }
+  expected.add("\n{verdict(game.ending())}\n\n{replay.summary().join("\n")}\n")
+  for at in 0..game.history.size {
+    if at == 0 {
+      expected.add("\nPress Enter to replay turn 1, or type \"all\" or \"quit\".\n")
+    }
+
+    expected.add("\n{replay.frame(at).join("\n")}\n")
+  }
+
+  with_tool(() => {
+    run = run_command("--seed {seed}", input: input + "all\n")
+    expect run.stdout == expected and run.stderr == ""
+  })
+}
+
 // Has a second hunter play the player's fish, and returns what it typed and how the duel ended.
 fn rehearse(seed: Seed) -> (Text, Ending?) {
   var game = Game(seed), player = Hunter(game.cave.player, random.new(seed)), input = ""
   while game.ending() is none and game.history.size < 25 {
     move = player.choose()
     player.learn(game.play(move))
-    input.add(match move {
-      :stroke(stroke, way) => "{stroke.name} {way.name}\n"
-      :glide => "glide\n"
-      :still => "still\n"
-    })
+    input.add(line_for(move))
   }
 
   (input, game.ending())

@@ -1,6 +1,8 @@
-import ./cave { Cave }
+import ./cave { Cave, Seed }
 import ./duel { Duel }
-import ./helpers { at, pool_with_rocks }
+import ./grid { Direction, open_distance }
+import ./helpers { at, plain_distances, pool_with_rocks, random_turns, tile_in }
+import ./pool { Pool }
 
 test causes {
   :violent => "hard 1-3 cells off"
@@ -47,4 +49,61 @@ test "each kind of move is put in words" {
   expect narrate(duel.play(:glide, :stroke(:hard, :south)).player)
     == ["You glide east.", "A violent ripple from the south-east: hard 1-3 cells off."]
   expect narrate(duel.play(:still, :still).player) == ["You keep still."]
+}
+
+// A move's range by README.md's table, and the steps to each cell of water within it.
+fn model_water(pool: Pool, before: Fish, report: Report) -> (Int, Map<Int, Int>) {
+  range = match report.move {
+    :stroke(:hard, _) => 1
+    :stroke(:soft, _) => 2
+    :glide => if before.momentum > 0 { 2 } else { 0 }
+    :still => 0
+  }
+
+  var near = plain_distances(pool, report.fish.head)
+  near.retain((_, steps) => range > 0 and steps <= range)
+  (range, near)
+}
+
+test "in a random duel, the picture has all that the fish has felt, and no more" (seed: Seed) {
+  set_time_limit(120s)
+  cave = Cave(seed)
+  var logbook = Logbook(cave.player), fish = cave.player
+  var known = Set.of([Int(fish.head), fish.tail()])
+  for turn in random_turns(cave, seed, 30) {
+    (range, near) = model_water(cave.pool, fish, turn.player)
+    fish = turn.player.fish
+    known.extend(near.keys())
+    for cell in 0..135 {
+      is_beside = near.any((face, steps) => steps < range and open_distance(face, cell) == 1)
+      if is_beside { known.add(cell) }
+    }
+
+    other = turn.computer.fish
+    has_touched = [turn.player, turn.computer].any(side => side.obstacle is some(:head | :tail))
+    is_felt = has_touched or near.has(other.head) or near.has(other.tail())
+    var marks = Map.of_pairs([(Int(fish.head), "@ "), (fish.tail(), "o ")])
+    if is_felt {
+      (marks[other.head], marks[other.tail()]) = ("X ", "x ")
+      known.extend([other.head, other.tail()])
+    }
+
+    logbook.learn(turn.player)
+    picture = logbook.picture()
+    for cell, is_water in cave.pool.is_water {
+      terrain = if not known.has(cell) { "░░" } else if is_water { "· " } else { "██" }
+      expect tile_in(picture, cell) == (marks.get(cell) else terrain)
+    }
+  }
+}
+
+test "a bump and a tag are put in words, with where the other fish lies" {
+  var duel = new_duel()
+  sighting = "You feel the other fish! Its head is at F2, and its tail at G2."
+  _ = duel.play(:stroke(:hard, :east), :still)
+  expect narrate(duel.play(:stroke(:hard, :east), :still).player)
+    == ["You make a hard stroke east. You bump into the other fish.", sighting]
+  for way in [Direction.south, :east, :east] { _ = duel.play(:stroke(:soft, way), :still) }
+  expect narrate(duel.play(:stroke(:soft, :north), :still).player)
+    == ["You make a soft stroke north. You nip a tail!", sighting]
 }

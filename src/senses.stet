@@ -118,13 +118,27 @@ pub type Terrain = unknown | water | rock
 pub type Chart { pub readonly terrain: [Terrain; cell_count] = [:unknown; cell_count] }
 
 pub fn Chart.new(fish: Fish) -> Chart {
+  claim every cell: Cell {
+    result.terrain[cell] == if cell == fish.head or cell == fish.tail() { :water } else { :unknown }
+  }
+
   var chart = Chart {}
   chart.terrain[fish.head] = :water
   chart.terrain[fish.tail()] = :water
   chart
 }
 
+spec fn terrain_felt(felt: Surroundings, cell: Cell) -> Terrain? {
+  if felt.other is some(other) and (cell == other.head or cell == other.tail) { return :water }
+  if felt.rock.has(cell) { :rock } else if felt.water.has(cell) { :water } else { none }
+}
+
 pub fn Chart.learn(edit self, report: Report) {
+  // A chart gains just what was felt, and forgets nothing else.
+  claim every cell: Cell {
+    @terrain[cell] == (terrain_felt(report.surroundings, cell) else old @terrain[cell])
+  }
+
   for cell in report.surroundings.water { @terrain[cell] = :water }
   for cell in report.surroundings.rock { @terrain[cell] = :rock }
   if report.surroundings.other is some(other) {
