@@ -1,7 +1,9 @@
+import ./cave { Seed }
 import ./duel { Duel }
 import ./fish { Move }
 import ./grid { cell_count }
-import ./helpers { at, pool_with_rocks }
+import ./helpers { at, plain_distances, pool_with_rocks, random_turns, tile_in }
+import ./pool { Pool }
 
 // The player swims east and turns south, while the computer passes on its way west and north.
 fn sample(turns: Size) -> Replay {
@@ -64,4 +66,94 @@ test "a frame has the fish, the player's ripples and the computer's map" {
     """
   expect lines.last() == "It gave 6% to D1, where you were."
   expect sample(4).frame(3).last() == "Near miss: it came within 1 cell of your tail at D2."
+}
+
+// The second picture of a pair begins in this column.
+const right = 36
+
+fn random_replay(seed: Seed) -> Replay {
+  cave = Cave(seed)
+  history = random_turns(cave, seed, 40)
+    .map(turn => PlayedTurn { turn, map: List.filled(cell_count, 0.0), crests: [] })
+  Replay { cave, history }
+}
+
+// Each cell of water has its mark, or else the piece of line that the track makes there.
+fn expect_path(picture: [Text], left: Int, pool: Pool, track: [Int], marks: Map<Int, Text>) {
+  // Each piece's place here is the sum of its arms: 1 for north, 2 east, 4 south and 8 west.
+  pieces = "·╵╶└╷│┌├╴┘─┴┐┤┬┼".char_list()
+  for cell, is_water in pool.is_water {
+    var arms = 0
+    for (step, arm) in [(-15, 1), (1, 2), (15, 4), (-1, 8)] {
+      if has_link(track, cell, cell + step) { arms += arm }
+    }
+
+    mark = marks.get(cell) else "{pieces[arms]}"
+    tile = if not is_water { "██" } else { "{mark}{if (arms & 2) == 2 { "─" } else { " " }}" }
+    expect tile_in(picture, cell, left) == tile
+  }
+}
+
+fn has_link(track: [Int], one: Int, other: Int) -> Bool {
+  for beat in 1..track.size {
+    link = (track[beat - 1], track[beat])
+    if link == (one, other) or link == (other, one) { return true }
+  }
+
+  false
+}
+
+test "the summary of a random duel draws each step of both fish, and has each near miss" (
+  seed: Seed,
+) {
+  set_time_limit(120s)
+  replay = random_replay(seed)
+  var tracks: List<List<Int>> = [[replay.cave.player.head], [replay.cave.computer.head]]
+  var marks = List.filled(2, Map<Int, Text>()), listed = List<Text>()
+  for number, played in replay.history {
+    beats = played.turn.beats.map(beat => [beat.player, beat.computer])
+    for hunter, report in [played.turn.player, played.turn.computer] {
+      for fish in beats { tracks[hunter].push(fish[hunter].head) }
+      gaps = beats.map(
+        fish => plain_distances(replay.cave.pool, fish[hunter].head)[fish[1 - hunter].tail()]
+      )
+      closest = gaps.find_min_by(gap => gap) else panic("a turn has a beat")
+      if gaps[closest] > 2 or report.obstacle == :tail { continue }
+      marks[hunter][beats[closest][hunter].head] = "!"
+      marks[1 - hunter][beats[closest][1 - hunter].tail()] = "!"
+      listed.push("  Turn {number + 1}: {["you", "it"][hunter]} came within {gaps[closest]} cell")
+    }
+  }
+
+  lines = replay.summary()
+  for who, track in tracks {
+    marks[who][track[0]] = "S"
+    marks[who][track[track.size - 1]] = ["@", "X"][who]
+    expect_path(lines[1..], who * right, replay.cave.pool, track, marks[who])
+  }
+
+  printed = lines.filter(line => line.starts_with("  Turn "))
+  expect printed.size == listed.size
+  for index, start in listed { expect printed[index].starts_with(start) }
+}
+
+test "each frame of a random duel has both fish where its last beat left them" (seed: Seed) {
+  set_time_limit(120s)
+  replay = random_replay(seed)
+  for number, played in replay.history {
+    Positions { player, computer } = played.turn.beats[played.turn.beats.size - 1]
+    lines = replay.frame(number)
+    for (cell, tile) in [
+      (player.head, "@ "),
+      (player.tail(), "o "),
+      (computer.head, "X "),
+      (computer.tail(), "x "),
+    ] {
+      expect tile_in(lines[2..], cell) == tile
+    }
+
+    expect lines.filter(line => line.starts_with("It felt")) == played.turn.computer.feelings.map(
+      felt => "It felt a {felt.strength.name} ripple from the {felt.from.text}."
+    )
+  }
 }
