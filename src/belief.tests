@@ -33,6 +33,11 @@ test "one ripple draws the map to the side and the distance that it came from" {
     > 2.0 * chance_of(unheard, cell => column(cell) < 9)
 }
 
+test "it remembers enough turns for a ripple that has come 30 cells" {
+  belief = belief_after(Fish { head: at("O1"), heading: :east }, List.filled(12, Move.still))
+  expect belief.reports.size * 3 >= 30
+}
+
 test "a fish that makes no stroke gives nothing away" {
   north = belief_after(Fish { head: at("M1"), heading: :west }, [:still, :glide, :still, :glide])
   south = belief_after(Fish { head: at("K9"), heading: :east }, [:glide, :still, :still, :still])

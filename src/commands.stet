@@ -43,8 +43,10 @@ test parse {
   "  Hard   S " => :move(:stroke(:hard, :south))
   "soft east"   => :move(:stroke(:soft, :east))
   "G"           => :move(:glide)
+  "x"           => :move(:still)
   "still"       => :move(:still)
   "?"           => :help
+  "q"           => :quit
   "quit"        => :quit
   ""            => none
   "ne"          => none

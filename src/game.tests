@@ -18,6 +18,8 @@ test "the same seed and moves give the same duel" (seed: Seed, moves: Moves) {
   expect played(Game(seed), moves).history == played(Game(seed), moves).history
 }
 
+test "a game is played in its seed's cave" (seed: Seed) { expect Game(seed).cave == Cave(seed) }
+
 test "until it feels a difference, the computer does the same in two different caves" {
   computer = Fish { head: at("B5"), heading: :east }
   north = Cave {

@@ -68,6 +68,19 @@ test "a frame has the fish, the player's ripples and the computer's map" {
   expect sample(4).frame(3).last() == "Near miss: it came within 1 cell of your tail at D2."
 }
 
+test "a frame names both moves, and each near miss of its turn" {
+  replay = sample(4)
+  expect [1, 2, 3].map(turn => replay.frame(turn)[0]) == [
+    "Turn 2 of 4. You: soft south. It: glide.",
+    "Turn 3 of 4. You: glide. It: hard north.",
+    "Turn 4 of 4. You: still. It: soft west.",
+  ]
+  expect replay.frame(2).last_items(2) == [
+    "Near miss: you came within 2 cells of its tail at F3.",
+    "Near miss: it came within 2 cells of your tail at D2, without feeling it.",
+  ]
+}
+
 // The second picture of a pair begins in this column.
 const right = 36
 

@@ -3,6 +3,8 @@ import ./duel { Duel }
 import ./grid { Direction, open_distance }
 import ./helpers { at, plain_distances, pool_with_rocks, random_turns, tile_in }
 import ./pool { Pool }
+import ./ripples { Bearing }
+import ./senses { Surroundings }
 
 test causes {
   :violent => "hard 1-3 cells off"
@@ -106,4 +108,40 @@ test "a bump and a tag are put in words, with where the other fish lies" {
   for way in [Direction.south, :east, :east] { _ = duel.play(:stroke(:soft, way), :still) }
   expect narrate(duel.play(:stroke(:soft, :north), :still).player)
     == ["You make a soft stroke north. You nip a tail!", sighting]
+}
+
+fn still_report(take feelings: List<Feeling>, other: Sighting? = none) -> Report {
+  surroundings = Surroundings { water: [], rock: [], other }
+  Report { move: :still, fish: player, obstacle: none, feelings, surroundings }
+}
+
+test "each ripple of a turn is told, with its own side" {
+  feelings = Bearing.all.map(from => Feeling { at: at("B2"), from, strength: :strong })
+  sides = "north north-east east south-east south south-west west north-west".words()
+  expect narrate(still_report(feelings))[1..]
+    == sides.map(side => "A strong ripple from the {side}: hard 4-6 cells off.")
+}
+
+test "the panel has the latest five ripples and the last sighting, as they were felt" {
+  var logbook = Logbook(player)
+  logbook.learn(still_report([], Sighting { head: at("C2"), tail: at("D2") }))
+  for cell in ["A1", "B1", "C1"] {
+    logbook.learn(still_report([
+      Feeling { at: at(cell), from: :east, strength: :weak },
+      Feeling { at: at(cell), from: :south, strength: :faint },
+    ]))
+  }
+
+  expect logbook.panel()[1..].join("\n") == """
+    You're at B2, facing east.
+    You're at rest.
+    You felt it at C2 in turn 1.
+
+    Turn  At  Ripple   From
+       2  A1  faint    south
+       3  B1  weak     east
+       3  B1  faint    south
+       4  C1  weak     east
+       4  C1  faint    south
+    """
 }
