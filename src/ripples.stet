@@ -126,6 +126,10 @@ pub fn Inbound.spread(edit self, next: Cell) -> List<Arrival> {
 
   var arrivals = List<Arrival>(), remaining = List<Ripple>()
   for at, waiting in @ripples {
+    invariant is_permutation(
+      arrivals.map(arrival => arrival.ripple) + remaining,
+      @ripples[..at].map(older),
+    )
     invariant are_a_beat_older(@ripples[..at], arrivals, remaining)
 
     ripple = older(waiting)
