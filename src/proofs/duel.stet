@@ -64,8 +64,6 @@ proof fn one_more_beat(
 proof fn none_felt_yet(pool: Pool, sent: [Sent], head: Cell, ripples: [Ripple]) {
   require sent == ripples.map(ripple => as_sent(ripple))
   claim keep_time(pool, sent, [head], [], ripples)
-
-  prove every at in 0..sent.size { is_older(ripples[at], sent[at], 0) }
 }
 
 proof fn one_more_spread(

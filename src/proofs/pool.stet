@@ -110,9 +110,6 @@ proof fn path_reverses(pool: Pool, from: Cell, to: Cell, steps: Int) {
     } by {
       if neighbor(to, side) is some(before) and has_path(pool, from, before, steps - 1) {
         path_reverses(pool, from, before, steps - 1)
-        prove neighbor(before, opposite(side)) == to
-        prove has_path(pool, to, to, 0)
-        prove has_path(pool, to, before, 1)
         paths_join(pool, to, before, from, 1, steps - 1)
       }
     }
