@@ -16,7 +16,7 @@ SPEC.md is a brief, so these were decided here.
 5. I sense my surroundings only by swimming, and I'm never shown what my fish hasn't felt.
 6. The same seed and the same moves give the same duel, in a pool where I can reach all the water.
 7. The replay shows where both fish really went, and leaves out no near miss.
-8. The pool has no dead end or pocket: wherever a fish lies, there's a way round its head to its tail.
+8. The pool has no dead end or pocket. Wherever a fish lies, the other can get to its tail.
 
 ## Other rules
 - The pool is 15 cells by 9, with 24 of rock. No two cells are more than 30 apart by water. Its

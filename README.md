@@ -28,22 +28,39 @@ only the side that it comes from and its strength, so a soft stroke nearby feels
 one farther off. Try a hard stroke and two glides: you'll be four cells from what your ripple says.
 
 ## What's proved
-- **Ripples are on time, and go only through water.** A ripple is felt when its age equals the
-  shortest water path to the fish's head, and one that's overdue is never left unfelt.
+- **Ripples are on time, and go only through water.** A ripple starts where its stroke began, and
+  ages by three cells a turn unless a tag cuts the turn short. It's felt when its age equals the
+  shortest water path to the other fish's head, and one that's overdue is never left unfelt. Its
+  direction and strength are only tested.
 - **A still or gliding fish makes no ripples.** A stroke makes one, and none is lost or felt twice.
-- **The computer steers only by what it has felt.** Its move, and all that it remembers, follow from
-  its earlier state and its own fish's report of the turn.
-- **A fish feels no water, rock or other fish beyond its reach,** or behind rock, unless the two
-  fish touch. One that keeps still feels no water or rock at all.
-- **No fish is ever in rock,** or in the same cell as the other.
-- **The list of near misses** leaves none out, and makes none up.
+- **The computer steers only by what it has felt.** It starts with its own place and some random
+  numbers. Its move, and all that it remembers, follow from its earlier state and its own fish's
+  report of the turn.
+- **Each fish feels just the water, rock and other fish that are within its move's range,** as the
+  table gives it, and nothing behind rock. It also feels a fish that it has touched, and a touch
+  only counts if one swam at the other, or both at the same cell of water. That each bump is noticed
+  is only tested.
+- **You're given your own fish's report,** and your chart gains just what that report has. Drawing
+  the chart and putting the report in words are only tested.
+- **No fish is ever in rock,** or in the same cell as the other, and none moves more than a cell in
+  a beat. A fish that tags wins, or draws if both do.
+- **No tail can be hidden.** Whichever cell a head blocks, the rest of the water is still connected.
+  With nothing in the way, no two cells are more than 30 apart. The fish start in water, at rest and
+  at least 9 cells apart. This is checked for every cave, by drawing again until it holds. The proof
+  is that the checks are enough, and it's only tested that a cave is found.
+- **The replay is given the truth:** each turn as it was played, the computer's map, and the crests
+  of your ripples that it has yet to feel. Drawing them is only tested.
+- **The list of near misses** leaves none out, makes none up, and has each once, at its closest.
+  Marking and describing them is only tested.
+
+These proofs are about calls that return. That the game never panics or hangs is only tested.
 
 ## What's only tested
-- Where a ripple starts, that it ages by three cells a turn, and its direction and strength. These
-  are compared with a separate model, in random duels.
-- How far each move goes and feels, and who wins.
-- That a seed always gives the same duel, in a pool whose water is all connected.
+- A ripple's direction and strength. These are compared with a separate model, in random duels.
+- How far each move goes, and when a fish is stopped. These are compared with a separate model, for
+  each pair of moves at close quarters.
+- That the same seed and moves give the same duel, and that a pool has 24 cells of rock.
 - That the computer's map doesn't rule out the truth, and that it hunts well.
-- All that's typed and printed, including the pictures of the replay.
-
-That the fish start in water, and apart, is checked at run time.
+- All that's typed and printed. In random duels, your picture is compared with the true pool, and
+  the replay's paths and near misses with the true tracks. Until the duel is over, the program
+  prints only what comes from your own reports.
