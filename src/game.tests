@@ -70,3 +70,15 @@ test "a still player is told of the computer's ripples, and the computer of none
 
   expect felt >= 2
 }
+
+// Each of these soon leaves the player in one place, with a long way round its head to its tail.
+test "the computer takes the long way round to a tail" {
+  set_time_limit(120s)
+  (seed, move) = each(
+    (113, Move.stroke(:soft, :north)),
+    (27, Move.stroke(:soft, :north)),
+    (321, Move.stroke(:hard, :west)),
+    (113, Move.still),
+  )
+  expect played(Game(u64(seed)), List.filled(100, move)).ending() == :computer_tags
+}
