@@ -1,6 +1,6 @@
-import ./cave { Cave }
+import ./cave { Cave, min_starting_distance, resting_places }
 import ./duel { Duel, Ending }
-import ./helpers { at, pool_with_rocks }
+import ./helpers { at, plain_distances, pool_with_rocks }
 
 // How a duel ends within this many turns, if the player's moves come from `pick`.
 fn hunt(cave: Cave, seed: Int, turns: Int, pick: fn() -> Move) -> Ending? {
@@ -71,4 +71,40 @@ test "it leaves a far corner to search" {
   }
 
   expect hunt(cave, 95, 100, () => Move.still) == :computer_tags
+}
+
+// Several times what any hunt below should take, so that only a stall can use it up.
+const ample_turns = 300
+
+// The longest swim that there is to this fish's tail, with its head in the way.
+fn longest_way_round(pool: Pool, fish: Fish) -> Int {
+  plain_distances(pool.with_rock_at(fish.head), fish.tail()).values().max() else panic("no water")
+}
+
+test "it tags a fish that stays in the pool's best hiding place, silent or not" (
+  seed: u32,
+  choice: u8,
+) {
+  set_time_limit(120s)
+  cave = Cave(seed)
+  player = resting_places(cave.pool)
+      .filter(fish => open_distance(fish.head, cave.computer.head) >= min_starting_distance)
+      .max_by(fish => longest_way_round(cave.pool, fish))
+    else panic("a cave has a start")
+  stays = all_moves.filter(move => swum(cave.pool, player.begin(move)).fish == player)
+  move = stays[choice % stays.size]
+  expect hunt(Cave { ..cave, player }, seed, ample_turns, () => move) == :computer_tags
+}
+
+type Routine = List<Move> where 1 <= it.size <= 4
+
+test "a duel with a fish that repeats a few moves has an end" (seed: u32, routine: Routine) {
+  set_time_limit(120s)
+  var turn = 0
+  ending = hunt(Cave(seed), seed, ample_turns, () => {
+    turn += 1
+    routine[turn % routine.size]
+  })
+
+  expect ending is not none
 }
