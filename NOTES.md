@@ -40,5 +40,7 @@ SPEC.md is a brief, so these were decided here.
   soft one's is clear. Each 3 cells more take off a grade.
 - A near miss is a turn in which a head is within 2 cells of water of the other's tail after some
   beat, and that fish doesn't tag.
+- When the computer finds itself going in circles, it goes for the likeliest tail, however long the
+  way round. So staying in one place is never safe for long.
 - The end of the input counts as `quit`. The replay is shown after a quit too.
 - A line that isn't a move, even an empty one, doesn't use up a turn.

@@ -203,7 +203,7 @@ fn add_move(edit weights: Weights, pool: Pool, fish: Fish, move: Move, weight: F
 }
 
 // Whether the other fish could have lain like this at the end of the reported turn.
-fn could_be(fish: Fish, pool: Pool, report: Report) -> Bool {
+pub fn could_be(fish: Fish, pool: Pool, report: Report) -> Bool {
   around = report.surroundings
   if around.other is some(sighting) { return sighting == Sighting.of_fish(fish) }
   fish.is_in_water(pool)

@@ -82,3 +82,10 @@ test "the computer takes the long way round to a tail" {
   )
   expect played(Game(u64(seed)), List.filled(100, move)).ending() == :computer_tags
 }
+
+// In each of these, the computer's way to the tail is through the cell that the player swims at.
+test "the computer doesn't push at one cell for ever" {
+  set_time_limit(120s)
+  (seed, move) = each((1348, Move.stroke(:soft, :north)), (798, Move.stroke(:hard, :west)))
+  expect played(Game(u64(seed)), List.filled(100, move)).ending() is not none
+}

@@ -1,6 +1,6 @@
 // The computer fish. It's never given the pool or the duel: just where it starts, and its reports.
 import random
-import ./belief { Belief, Guess }
+import ./belief { Belief, Guess, could_be }
 import ./fish { Fish, Move, Swimmer, all_moves, swim_beat }
 import ./grid { Cell, open_distance }
 import ./pool { Pool }
@@ -30,7 +30,7 @@ const firm_chance = 0.05
 const whim = 0.2
 
 // When it knows where the other fish is, each time that it has lately come back to a cell makes it
-// shun that cell, and adds chance to every score. So a standoff or a chase in circles has an end.
+// shun that cell, and adds chance to every score. That breaks up a standoff or a tight chase.
 const cost_of_a_visit = 0.1
 const restlessness = 0.2
 
@@ -38,8 +38,20 @@ const restlessness = 0.2
 const boredom = 0.004
 const track_length = 16
 
+// Scores look one turn ahead, so they never favor a long way round. Once it has gone by them for
+// this many turns, and has this many revisits in its track, it goes for its likeliest guess.
+const patience = 6
+
+type Plan = weigh_the_odds(turns: Size) | go_for(prey: Fish)
+
 // `track` has the cells where its head ended the last few turns.
-pub type Hunter { pub readonly belief: Belief, fish: Fish, track: List<Cell>, rng: random.Rng }
+pub type Hunter {
+  pub readonly belief: Belief,
+  fish: Fish,
+  track: List<Cell>,
+  plan: Plan = :weigh_the_odds(0),
+  rng: random.Rng,
+}
 
 pub fn Hunter.new(fish: Fish, take rng: random.Rng) -> Hunter {
   Hunter { belief: Belief(fish), fish, track: [], rng }
@@ -50,16 +62,49 @@ pub fn Hunter.learn(edit self, report: Report) {
   @belief.learn(report)
   @track.push(report.fish.head)
   if @track.size > track_length { @track.remove(0) }
+  @plan = @plan_after(report)
 }
+
+fn Hunter.plan_after(self, report: Report) -> Plan {
+  pool = @belief.chart.open_pool()
+  match @plan {
+    :weigh_the_odds(turns) if turns + 1 >= patience and @revisits() >= patience => {
+      likeliest = @belief.guesses().max_by(guess => guess.chance) else panic("there's a guess")
+      :go_for(likeliest.fish)
+    }
+    :weigh_the_odds(turns) => :weigh_the_odds(turns + 1)
+
+    // It gives up after a bump too, or the two fish could push at one cell for ever.
+    :go_for(prey)
+      if could_be(prey, pool, report)
+        and report.obstacle != :head
+        and not @moves_toward(pool, prey).is_empty() => :go_for(prey)
+    :go_for(_) => :weigh_the_odds(0)
+  }
+}
+
+fn Hunter.revisits(self) -> Int { @track.size - Set.of(@track).size }
 
 pub fn Hunter.choose(edit self) -> Move {
   pool = @belief.chart.open_pool()
   guesses = @belief.guesses()
   certainty = guesses.filter(guess => guess.chance >= firm_chance).sum(guess => guess.chance)
-  jitter = restlessness * certainty * F64(@track.size - Set.of(@track).size)
-  var scores = all_moves.map(move => @score(pool, guesses, move))
+  jitter = restlessness * certainty * F64(@revisits())
+  onward = if @plan is :go_for(prey) { @moves_toward(pool, prey) } else { [] }
+  moves = if onward.is_empty() { all_moves } else { onward }
+  var scores = moves.map(move => @score(pool, guesses, move))
   for edit score in scores { score += (score.abs() * whim + jitter) * @rng.float() }
-  all_moves[scores.find_max_by(score => score) else panic("there's always a move")]
+  moves[scores.find_max_by(score => score) else panic("there's always a move")]
+}
+
+// The moves that shorten the way round a fish's head to its tail. A wrong guess may have no way.
+fn Hunter.moves_toward(self, pool: Pool, prey: Fish) -> List<Move> {
+  blocked = pool.with_rock_at(prey.head)
+  distances = blocked.distances_from(prey.tail())
+  way = distances[@fish.head] else return []
+  all_moves.filter(
+    move => distances[swum(blocked, @fish.begin(move)).fish.head] is some(steps) and steps < way
+  )
 }
 
 fn Hunter.score(self, pool: Pool, guesses: [Guess], move: Move) -> F64 {
