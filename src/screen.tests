@@ -145,3 +145,16 @@ test "the panel has the latest five ripples and the last sighting, as they were 
        4  C1  faint    south
     """
 }
+
+test "the help doesn't promise that a ripple from the north began to the north" {
+  // The computer is south-east of the player, behind a wall that's only open at its north end.
+  var duel = Duel(Cave {
+    pool: pool_with_rocks("C2 C3 C4 C5 C6 C7 C8 C9"),
+    player,
+    computer: Fish { head: at("D3"), heading: :north },
+  })
+
+  _ = duel.play(:still, :stroke(:soft, :east))
+  expect duel.play(:still, :still).player.feelings.map(feeling => feeling.from) == [Bearing.north]
+  expect help.lines().all(line => not line.contains("straight up") or line.contains("open water"))
+}
