@@ -19,7 +19,9 @@ pub const help = """
   A hard stroke gives you two glides, and a soft stroke gives one.
   Each stroke sends a ripple from where you began it. It spreads 3 cells a turn,
   going around rock, so it tells where a fish was, and not where it is.
-  "North" is straight up your column. "North-east" is anywhere up and right.
+  You feel the side that it arrives on, and rock can bend it from any other.
+  Only in open water is "north" straight up your column, and "north-east"
+  anywhere up and right.
 
     @o you, and your tail   Xx the other fish   ██ rock   ·  water   ░░ unknown
 
