@@ -37,6 +37,11 @@ pub fn Duel.new(cave: Cave) -> Duel {
   require cave.player.is_in_water(cave.pool), cave.computer.is_in_water(cave.pool)
   require cave.player.is_clear_of(cave.computer)
 
+  // Each fish starts in its own place in the cave's pool, and the water is calm.
+  claim result.pool == cave.pool
+  claim result.player.fish == cave.player and result.computer.fish == cave.computer
+  claim result.player.inbound.ripples.is_empty() and result.computer.inbound.ripples.is_empty()
+
   Duel {
     pool: cave.pool,
     player: Side { fish: cave.player, inbound: Inbound(cave.pool, cave.player.head) },

@@ -19,6 +19,10 @@ pub type Game {
 }
 
 pub fn Game.new(seed: Seed) -> Game uses nothing {
+  // The duel is in the seed's cave, of which the computer is told only its own place.
+  claim result.cave == Cave(seed) and result.history.is_empty() and result.duel == Duel(result.cave)
+  claim identical(result.hunter, Hunter(result.cave.computer, random.stream(seed, 1)))
+
   Game.in_cave(Cave(seed), random.stream(seed, 1))
 }
 
