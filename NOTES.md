@@ -6,7 +6,11 @@ SPEC.md is a brief, so these were decided here.
   learns the rocks by swimming near them. That goes for the computer too.
 - **Does a ripple ever die out?** Taken as no, since every stroke tells the other fish something.
   It weakens to "faint", and stays so until it arrives.
-- **When is a duel over?** At the first tag, or when the player quits. There's no turn limit.
+- **When is a duel over?** At the first tag, or when the player quits. There's no turn limit, so
+  an even chase can last for hundreds of turns.
+- **May the computer's map be confidently wrong?** Taken as yes. It treats rock that it hasn't felt
+  as water, so ripples that such rock has bent can leave almost no chance on the true cell. It could
+  keep a chance of rock for each cell instead, and would be harder to fool.
 
 ## Rules that must always hold
 1. A ripple arrives after exactly the time that its shortest water path requires.
@@ -32,7 +36,8 @@ SPEC.md is a brief, so these were decided here.
   the other. A fish that's bumped swims on, and both feel each other.
 - A stroke that's blocked still makes its ripple, and still feels around.
 - A glide with no speed left is the same as keeping still. Keeping still ends a glide.
-- A fish feels around it at the end of its move. If it feels either end of the other, it learns both.
+- A fish feels around it at the end of the turn, once both have moved, so it can miss a fish that
+  passes by. If it feels either end of the other, it learns both.
 - A fish feels ripples with its head, even while it's still, and never feels its own.
 - A ripple is felt from the sides on which its shortest paths enter the cell: "north-east" if from
   both north and east. Of two opposite sides, north or west wins.

@@ -57,10 +57,11 @@ These proofs are about calls that return. That the game never panics or hangs is
 
 ## What's only tested
 - A ripple's direction and strength. These are compared with a separate model, in random duels.
-- How far each move goes, and when a fish is stopped. These are compared with a separate model, for
-  each pair of moves at close quarters.
+- How far each move goes, and that a fish is stopped, or tags, whenever it should. These are compared
+  with a separate model, for each pair of moves at close quarters.
 - That the same seed and moves give the same duel, and that a pool has 24 cells of rock.
-- That the computer's map doesn't rule out the truth, and that it hunts well.
+- That the computer's map doesn't rule out the truth, and that it hunts well. In random pools, it
+  has to tag a fish that stays in the best hiding place.
 - All that's typed and printed. In random duels, your picture is compared with the true pool, and
   the replay's paths and near misses with the true tracks. Until the duel is over, the program
   prints only what comes from your own reports.
