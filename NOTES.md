@@ -1,16 +1,7 @@
 # Notes
 
 ## Open questions
-SPEC.md is a brief, so these were decided here.
-- **Do the fish know the rocks?** Taken as no. Each knows the pool's size and its own place, and
-  learns the rocks by swimming near them. That goes for the computer too.
-- **Does a ripple ever die out?** Taken as no, since every stroke tells the other fish something.
-  It weakens to "faint", and stays so until it arrives.
-- **When is a duel over?** At the first tag, or when the player quits. There's no turn limit, so
-  an even chase can last for hundreds of turns.
-- **May the computer's map be confidently wrong?** Taken as yes. It treats rock that it hasn't felt
-  as water, so ripples that such rock has bent can leave almost no chance on the true cell. It could
-  keep a chance of rock for each cell instead, and would be harder to fool.
+None.
 
 ## Rules that must always hold
 1. A ripple arrives after exactly the time that its shortest water path requires.
@@ -18,13 +9,20 @@ SPEC.md is a brief, so these were decided here.
 3. A still or gliding fish makes no ripples, and each stroke makes one, which is felt once.
 4. The computer steers only by what it has felt.
 5. I sense my surroundings only by swimming, and I'm never shown what my fish hasn't felt.
-6. The same seed and the same moves give the same duel, in a pool where I can reach all the water.
+   A replay shows everything, so there's none until the duel, or the whole match, is over.
+6. The same seed and moves give the same duel or match, in a pool where I can reach all the water.
 7. The replay shows where both fish really went, and leaves out no near miss.
 8. The pool has no dead end or pocket. Wherever a fish lies, the other can get to its tail.
+9. Each fish carries into a match's next duel exactly the water and rock that it has felt.
+10. The score is always the count of duels that each fish has won, and the match is won exactly when
+    one count reaches the number after `--first-to`.
 
 ## Other rules
 - The pool is 15 cells by 9, with 24 of rock. No two cells are more than 30 apart by water. Its
   edge counts as rock.
+- Each fish knows the pool's size and its own place, and learns the rocks only by swimming near them.
+- A duel ends at the first tag, or when the player quits. There's no turn limit, so an even chase
+  can last for hundreds of turns.
 - The fish start at rest, with their heads at least 9 cells apart in columns plus rows. The computer
   knows that much.
 - A fish's tail is in the cell that its head last left. It may turn right round.
@@ -42,10 +40,26 @@ SPEC.md is a brief, so these were decided here.
 - A ripple is felt from the sides on which its shortest paths enter the cell: "north-east" if from
   both north and east. Of two opposite sides, north or west wins.
 - A ripple is violent, strong, clear, weak or faint. Within 3 cells, a hard stroke's is violent and a
-  soft one's is clear. Each 3 cells more take off a grade.
+  soft one's is clear. Each 3 cells more take off a grade, down to faint. It never dies out.
 - A near miss is a turn in which a head is within 2 cells of water of the other's tail after some
   beat, and that fish doesn't tag.
+- The computer treats rock that it hasn't felt as water, so its map may be confidently wrong.
 - When the computer finds itself going in circles, it goes for the likeliest tail, however long the
   way round. So staying in one place is never safe for long.
 - The end of the input counts as `quit`. The replay is shown after a quit too.
 - A line that isn't a move, even an empty one, doesn't use up a turn.
+
+## Other rules of a match
+- Duel 1 is the duel that the seed gives alone. There's no limit on the number of duels.
+- Each later duel starts at once, in places that are drawn by the same rules as the first, and that
+  depend only on the seed and the duel's number. Neither fish is told the other's.
+- A new duel has no ripples on their way, no list of ripples and no sighting. Its turns count from 1.
+- A chart includes what was felt in the turn of a tag. Between duels it gains only the two cells
+  where its fish now lies.
+- The computer keeps nothing but its chart. Its map starts evenly spread over the ways that I could
+  lie at the start, with neither my head nor my tail on rock that it knows.
+- The line that ends a won match gives the winner's points first.
+- In the list of duels, "you left" gives the turn that I was being asked for.
+- The list and its question come back after a replay's last turn, or a `quit` within it. A line that
+  is neither a listed number nor `quit` repeats only the question.
+- At that question, as at the others, `q` is short for `quit`, and case and outer spaces don't matter.
