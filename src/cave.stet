@@ -16,6 +16,16 @@ const longest_ridge = 4
 
 pub data Cave { pool: Pool, player: Fish, computer: Fish }
 
+// The fish start in water, at rest and well apart.
+pub spec fn is_a_fair_start(cave: Cave) -> Bool {
+  cave.player.is_in_water(cave.pool)
+    and cave.computer.is_in_water(cave.pool)
+    and cave.player.momentum == 0
+    and cave.computer.momentum == 0
+    and open_distance(cave.player.head, cave.computer.head) >= 9
+    and cave.player.is_clear_of(cave.computer)
+}
+
 pub fn Cave.new(seed: Seed) -> Cave uses nothing {
   // A fish can get from any water to any other in 30 steps.
   claim every from: Cell {
@@ -29,15 +39,28 @@ pub fn Cave.new(seed: Seed) -> Cave uses nothing {
   // No tail can be hidden: whichever cell a head blocks, there's a way round it.
   claim every head: Cell { is_one_body(result.pool.with_rock_at(head)) }
 
-  // The fish start in water, at rest and well apart.
-  claim result.player.is_in_water(result.pool) and result.computer.is_in_water(result.pool)
-  claim result.player.momentum == 0 and result.computer.momentum == 0
-  claim open_distance(result.player.head, result.computer.head) >= 9
-  claim result.player.is_clear_of(result.computer)
+  claim is_a_fair_start(result)
 
   var rng = random.stream(seed, 0)
   var pool = rocky_pool(edit rng)
   while has_a_pocket(pool) or has_too_long_a_path(pool) { pool = rocky_pool(edit rng) }
+  Cave.in_pool(pool, edit rng)
+}
+
+// The same pool, with the fish in the places that the seed gives for a later duel of a match.
+// Duel 1 has the seed's streams 0 and 1, for its cave and the computer. Each later duel has the
+// next two, so that nothing that happened earlier can change its places.
+pub fn Cave.for_duel(pool: Pool, seed: Seed, number: Size) -> Cave uses nothing {
+  claim result.pool == pool and is_a_fair_start(result)
+
+  var rng = random.stream(seed, 2 * (number - 1))
+  Cave.in_pool(pool, edit rng)
+}
+
+// Draws a starting place for each fish.
+fn Cave.in_pool(pool: Pool, edit rng: random.Rng) -> Cave {
+  claim result.pool == pool and is_a_fair_start(result)
+
   places = resting_places(pool)
   loop {
     player = places[rng.below(places.size)]

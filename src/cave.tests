@@ -25,6 +25,18 @@ test "the fish start apart, at rest, and can reach all the water" (seed: Seed) {
   expect distances[computer.head] >= 9
 }
 
+test "the places for later duels keep the rules of a start, and vary" (seed: Seed) {
+  pool = Cave(seed).pool
+  caves = List.filled_by(20, at => Cave.for_duel(pool, seed, at + 2))
+  for cave in caves {
+    expect cave.pool == pool and open_distance(cave.player.head, cave.computer.head) >= 9
+    expect [cave.player, cave.computer].all(fish => fish.is_in_water(pool) and fish.momentum == 0)
+  }
+
+  expect Set.of(caves.map(cave => cave.player.head)).size > 5
+  expect Set.of(caves.map(cave => cave.computer.head)).size > 5
+}
+
 test "there are no dead ends" (seed: Seed) {
   places = resting_places(Cave(seed).pool)
   expect places.all(place => places.count(other => other.head == place.head) >= 2)
