@@ -9,7 +9,7 @@ import ./fish { Fish, Move, Stroke }
 import ./grid { Cell, Direction, cell_count, open_distance }
 import ./pool { Distances, Pool }
 import ./ripples { Bearing, Feeling, bearing, beats_per_turn, strength }
-import ./senses { Chart, Report, Sighting }
+import ./senses { Chart, Report, Sighting, blank_chart }
 
 // No ripple is older than this when it arrives.
 const turns_remembered = longest_path.ceil_div(beats_per_turn)
@@ -46,7 +46,7 @@ pub data Guess { fish: Fish, chance: F64 }
 
 pub type Belief {
   pub readonly chart: Chart,
-  way_chances: List<List<F64>> = way_chances_in(Pool {}),
+  way_chances: List<List<F64>>,
 
   // The last few turns, oldest first.
   reports: List<Report>,
@@ -62,12 +62,18 @@ pub type Belief {
   stroke_rate: F64 = 0.5,
 }
 
-pub fn Belief.new(own: Fish) -> Belief {
+// `known` is what it has felt of this pool in earlier duels.
+pub fn Belief.new(own: Fish, known: Chart = blank_chart) -> Belief {
+  chart = Chart(own, known)
+  pool = chart.open_pool()
   start = even_weights(fish => {
-    fish.momentum == 0 and open_distance(fish.head, own.head) >= min_starting_distance
+    fish.momentum == 0
+      and fish.is_in_water(pool)
+      and open_distance(fish.head, own.head) >= min_starting_distance
   })
 
-  var belief = Belief { chart: Chart(own), reports: [], settled: [start], chances: start }
+  way_chances = way_chances_in(pool)
+  var belief = Belief { chart, way_chances, reports: [], settled: [start], chances: start }
   belief.normalize()
   belief
 }

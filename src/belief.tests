@@ -3,8 +3,8 @@ import ./cave { Cave, Seed }
 import ./duel { Duel }
 import ./fish { all_moves }
 import ./grid { column, row }
-import ./helpers { at }
-import ./senses { Surroundings }
+import ./helpers { at, pool_with_rocks }
+import ./senses { Surroundings, feel_around }
 
 const listener = Fish { head: at("B5"), heading: :east }
 
@@ -22,6 +22,25 @@ fn chance_of(belief: Belief, holds: fn(Cell) -> Bool) -> F64 {
 test "at first the other fish may be anywhere that's far enough away" {
   map = Belief(listener).map()
   expect map[at("J5")] == 0.0 and map[at("K5")] > 0.0 and map[at("K5")] == map[at("M2")]
+}
+
+test "in a later duel, the map starts even over the starts that aren't on rock that it knows" {
+  // It has felt the rock at L5 and M4, and not that at O9.
+  earlier = Fish { head: at("M5"), heading: :west }
+  surroundings = feel_around(pool_with_rocks("L5 M4 O9"), earlier.head, 2, listener, false)
+  var known = Chart(earlier)
+  known.learn(Report { move: :glide, fish: earlier, obstacle: none, feelings: [], surroundings })
+
+  rock = [at("L5"), at("M4")]
+  starts = Belief(listener).guesses().map(guess => guess.fish)
+  expected = starts.filter(fish => not rock.has(fish.head) and not rock.has(fish.tail()))
+  belief = Belief(listener, known)
+  expect starts.size - expected.size == 16
+  expect belief.guesses() == expected.map(fish => Guess { fish, chance: 1.0 / F64(expected.size) })
+
+  // From the first turn, it doesn't expect the other fish to swim at that rock.
+  expect belief.move_chance(at("M5"), :stroke(:soft, :west))
+    < belief.move_chance(at("M5"), :stroke(:soft, :east))
 }
 
 test "one ripple draws the map to the side and the distance that it came from" {

@@ -1,11 +1,11 @@
 // A duel against the computer, with the history that the replay needs.
 import random
-import ./cave { Cave, Seed }
+import ./cave { Cave, Seed, is_a_fair_start }
 import ./duel { Duel, Ending, Turn }
 import ./fish { Move }
 import ./grid { Cell }
 import ./hunter { Hunter }
-import ./senses { Report }
+import ./senses { Report, has_learned, is_carried_over }
 
 // How things stood after a turn: the computer's probability map of the player's head, and where
 // the player's ripples had got to.
@@ -36,6 +36,25 @@ pub fn Game.in_cave(cave: Cave, take whims: random.Rng) -> Game {
   Game { cave, history: [], duel: Duel(cave), hunter: Hunter(cave.computer, whims) }
 }
 
+// The duel with this number in a match, which follows this one in the same pool.
+pub fn Game.next(self, seed: Seed, number: Size) -> Game uses nothing {
+  // The places depend on nothing that was played, and no ripple or turn is left over.
+  claim result.cave == Cave.for_duel(@cave.pool, seed, number)
+  claim result.cave.pool == @cave.pool and is_a_fair_start(result.cave)
+  claim result.history.is_empty() and result.duel == Duel(result.cave)
+
+  // The computer keeps its chart and nothing else, and is told only its own place.
+  claim is_carried_over(result.hunter.belief.chart, @hunter.belief.chart, result.cave.computer)
+  claim identical(
+    result.hunter,
+    Hunter(result.cave.computer, random.stream(seed, 2 * number - 1), @hunter.belief.chart),
+  )
+
+  cave = Cave.for_duel(@cave.pool, seed, number)
+  hunter = Hunter(cave.computer, random.stream(seed, 2 * number - 1), @hunter.belief.chart)
+  Game { cave, history: [], duel: Duel(cave), hunter }
+}
+
 pub fn Game.ending(self) -> Ending? { @history.last()?.turn.ending }
 
 // Returns what the player's fish felt.
@@ -60,6 +79,10 @@ pub fn Game.play(edit self, move: Move) -> Report uses nothing {
   claim @history.last() is some(played)
     and played.turn.computer.move == choice_of(old @hunter)
     and identical(@hunter, after_feeling(old @hunter, played.turn.computer))
+
+  // Its chart gains just what it felt, even in the turn of a tag.
+  claim @history.last() is some(played)
+    and has_learned(@hunter.belief.chart, old @hunter.belief.chart, played.turn.computer)
 
   turn = @duel.play(move, @hunter.choose())
   @hunter.learn(turn.computer)

@@ -89,3 +89,45 @@ test "the computer doesn't push at one cell for ever" {
   (seed, move) = each((1348, Move.stroke(:soft, :north)), (798, Move.stroke(:hard, :west)))
   expect played(Game(u64(seed)), List.filled(100, move)).ending() is not none
 }
+
+test "the next duel's places don't depend on how this one went" (seed: Seed, moves: Moves) {
+  set_time_limit(120s)
+  next = played(Game(seed), moves).next(seed, 2)
+  expect next.cave == Game(seed).next(seed, 2).cave and next.cave.pool == Cave(seed).pool
+}
+
+test "ripples that were on their way are gone in the next duel" {
+  (north, south) = (Move.stroke(:soft, :north), Move.stroke(:soft, :south))
+  game = played(Game(204), [north, north, south, south])
+  expect game.ending() == :computer_tags
+  expect [game.duel.player, game.duel.computer].all(side => not side.inbound.ripples.is_empty())
+
+  next = game.next(204, 2)
+  expect [next.duel.player, next.duel.computer].all(side => side.inbound.ripples.is_empty())
+}
+
+test "the computer keeps just what it has felt, and gives no chance to rock that it knows" (
+  seed: Seed,
+) {
+  set_time_limit(120s)
+  var game = Game(seed), rng = random.new(seed), felt = Set<Cell>()
+  pool = game.cave.pool
+  for number in 2..=5 {
+    felt.extend([game.cave.computer.head, game.cave.computer.tail()])
+    for cell, terrain in game.hunter.belief.chart.terrain {
+      expect terrain
+        == if not felt.has(cell) { :unknown } else if pool.is_water[cell] { :water } else { :rock }
+    }
+
+    game = played(game, List.filled_by(12, _ => all_moves[rng.below(10)]))
+    for past in game.history {
+      around = past.turn.computer.surroundings
+      felt.extend(around.water + around.rock)
+      if around.other is some(other) { felt.extend([other.head, other.tail]) }
+      expect felt.all(cell => pool.is_water[cell] or past.map[cell] == 0.0)
+      expect past.map[past.turn.player.fish.head] > 0.0
+    }
+
+    game = game.next(seed, number)
+  }
+}

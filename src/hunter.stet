@@ -1,10 +1,11 @@
-// The computer fish. It's never given the pool or the duel: just where it starts, and its reports.
+// The computer fish. It's never given the pool or the duel: just where it starts, its reports, and
+// the chart that it made in earlier duels.
 import random
 import ./belief { Belief, Guess, could_be }
 import ./fish { Fish, Move, Swimmer, all_moves, swim_beat }
 import ./grid { Cell, open_distance }
 import ./pool { Pool }
-import ./senses { Report, reach }
+import ./senses { Chart, Report, blank_chart, reach }
 
 // What the computer cares about, on a scale where a sure tag is worth 1.
 const worth_of_closeness = 0.4
@@ -53,8 +54,8 @@ pub type Hunter {
   rng: random.Rng,
 }
 
-pub fn Hunter.new(fish: Fish, take rng: random.Rng) -> Hunter {
-  Hunter { belief: Belief(fish), fish, track: [], rng }
+pub fn Hunter.new(fish: Fish, take rng: random.Rng, known: Chart = blank_chart) -> Hunter {
+  Hunter { belief: Belief(fish, known), fish, track: [], rng }
 }
 
 pub fn Hunter.learn(edit self, report: Report) {

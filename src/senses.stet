@@ -117,12 +117,22 @@ pub type Terrain = unknown | water | rock
 // What one fish remembers of the pool.
 pub type Chart { pub readonly terrain: [Terrain; cell_count] = [:unknown; cell_count] }
 
-pub fn Chart.new(fish: Fish) -> Chart {
-  claim every cell: Cell {
-    result.terrain[cell] == if cell == fish.head or cell == fish.tail() { :water } else { :unknown }
-  }
+pub const blank_chart = Chart {}
 
-  var chart = Chart {}
+claim every cell: Cell { blank_chart.terrain[cell] == :unknown }
+
+// As a duel starts, a chart keeps what was known, and gains just the cells where its fish lies.
+pub spec fn is_carried_over(chart: Chart, known: Chart, fish: Fish) -> Bool {
+  every cell: Cell {
+    chart.terrain[cell]
+      == if cell == fish.head or cell == fish.tail() { :water } else { known.terrain[cell] }
+  }
+}
+
+pub fn Chart.new(fish: Fish, known: Chart = blank_chart) -> Chart {
+  claim is_carried_over(result, known, fish)
+
+  var chart = known
   chart.terrain[fish.head] = :water
   chart.terrain[fish.tail()] = :water
   chart
@@ -133,11 +143,15 @@ spec fn terrain_felt(felt: Surroundings, cell: Cell) -> Terrain? {
   if felt.rock.has(cell) { :rock } else if felt.water.has(cell) { :water } else { none }
 }
 
-pub fn Chart.learn(edit self, report: Report) {
-  // A chart gains just what was felt, and forgets nothing else.
-  claim every cell: Cell {
-    @terrain[cell] == (terrain_felt(report.surroundings, cell) else old @terrain[cell])
+// A chart gains just what was felt, and forgets nothing else.
+pub spec fn has_learned(chart: Chart, before: Chart, report: Report) -> Bool {
+  every cell: Cell {
+    chart.terrain[cell] == (terrain_felt(report.surroundings, cell) else before.terrain[cell])
   }
+}
+
+pub fn Chart.learn(edit self, report: Report) {
+  claim has_learned(self, old self, report)
 
   for cell in report.surroundings.water { @terrain[cell] = :water }
   for cell in report.surroundings.rock { @terrain[cell] = :rock }
