@@ -3,7 +3,7 @@ import ./fish { Fish, Move, Obstacle, Stroke }
 import ./grid { Cell, cell_count, cell_name }
 import ./picture { beside, dark_tile, draw, rock_tile, water_tile }
 import ./ripples { Feeling, Strength, strength }
-import ./senses { Chart, Report, Sighting }
+import ./senses { Chart, Report, Sighting, has_learned, is_carried_over }
 
 const ripples_listed = 5
 
@@ -39,7 +39,18 @@ pub type Logbook {
 
 pub fn Logbook.new(fish: Fish) -> Logbook { Logbook { chart: Chart(fish), fish } }
 
+// The logbook for a match's next duel, in which the fish starts here.
+pub fn Logbook.next(self, fish: Fish) -> Logbook {
+  // Only the chart is kept.
+  claim is_carried_over(result.chart, @chart, fish) and result.fish == fish
+  claim result.turns == 0 and result.ripples.is_empty() and result.last_sighting is none
+
+  Logbook { chart: Chart(fish, @chart), fish }
+}
+
 pub fn Logbook.learn(edit self, report: Report) {
+  claim has_learned(@chart, old @chart, report)
+
   @turns += 1
   @fish = report.fish
   @chart.learn(report)

@@ -67,11 +67,24 @@ fn model_water(pool: Pool, before: Fish, report: Report) -> (Int, Map<Int, Int>)
   (range, near)
 }
 
-test "in a random duel, the picture has all that the fish has felt, and no more" (seed: Seed) {
-  set_time_limit(120s)
-  cave = Cave(seed)
-  var logbook = Logbook(cave.player), fish = cave.player
-  var known = Set.of([Int(fish.head), fish.tail()])
+// `marks` has the cells where a fish is drawn.
+fn check_picture(logbook: Logbook, pool: Pool, known: Set<Int>, marks: Map<Int, Text>) {
+  picture = logbook.picture()
+  for cell, is_water in pool.is_water {
+    terrain = if not known.has(cell) { "░░" } else if is_water { "· " } else { "██" }
+    expect tile_in(picture, cell) == (marks.get(cell) else terrain)
+  }
+}
+
+fn own_marks(fish: Fish) -> Map<Int, Text> {
+  Map.of_pairs([(Int(fish.head), "@ "), (fish.tail(), "o ")])
+}
+
+// Checks each picture of a random duel against `known`, the cells that the fish has felt.
+fn check_random_duel(cave: Cave, seed: Seed, edit logbook: Logbook, edit known: Set<Int>) {
+  var fish = cave.player
+  known.extend([Int(fish.head), fish.tail()])
+  check_picture(logbook, cave.pool, known, own_marks(fish))
   for turn in random_turns(cave, seed, 30) {
     (range, near) = model_water(cave.pool, fish, turn.player)
     fish = turn.player.fish
@@ -84,18 +97,30 @@ test "in a random duel, the picture has all that the fish has felt, and no more"
     other = turn.computer.fish
     has_touched = [turn.player, turn.computer].any(side => side.obstacle is some(:head | :tail))
     is_felt = has_touched or near.has(other.head) or near.has(other.tail())
-    var marks = Map.of_pairs([(Int(fish.head), "@ "), (fish.tail(), "o ")])
+    var marks = own_marks(fish)
     if is_felt {
       (marks[other.head], marks[other.tail()]) = ("X ", "x ")
       known.extend([other.head, other.tail()])
     }
 
     logbook.learn(turn.player)
-    picture = logbook.picture()
-    for cell, is_water in cave.pool.is_water {
-      terrain = if not known.has(cell) { "░░" } else if is_water { "· " } else { "██" }
-      expect tile_in(picture, cell) == (marks.get(cell) else terrain)
-    }
+    check_picture(logbook, cave.pool, known, marks)
+  }
+}
+
+test "in random duels in one pool, the picture has all that the fish has felt, and no more" (
+  seed: Seed,
+) {
+  set_time_limit(120s)
+  first = Cave(seed)
+  var logbook = Logbook(first.player), known = Set<Int>()
+  check_random_duel(first, seed, edit logbook, edit known)
+  for number in 2..=3 {
+    cave = Cave.for_duel(first.pool, seed, number)
+    logbook = logbook.next(cave.player)
+    expect logbook.panel() == Logbook(cave.player).panel()
+    expect logbook.prompt().starts_with("Turn 1.")
+    check_random_duel(cave, seed +% u64(number), edit logbook, edit known)
   }
 }
 
