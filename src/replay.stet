@@ -1,6 +1,6 @@
 // The whole truth about a duel, once it's over.
 import ./cave { Cave }
-import ./duel { Positions, Turn }
+import ./duel { Ending, Positions, Turn }
 import ./fish { Fish, Move }
 import ./game { PlayedTurn }
 import ./grid { Cell, Direction, cell_name, neighbor }
@@ -8,6 +8,9 @@ import ./near_misses { NearMiss, Who, near_misses, report_of }
 import ./picture { beside, draw, rock_tile, water_tile }
 
 pub data Replay { cave: Cave, history: List<PlayedTurn> }
+
+// Returns none if the player left.
+pub fn Replay.ending(self) -> Ending? { @history.last()?.turn.ending }
 
 // Both paths, and the list of near misses.
 pub fn Replay.summary(self) -> List<Text> {
