@@ -7,12 +7,14 @@ import ./commands { ReplayCommand }
 import ./duel { Ending }
 import ./fish { Move }
 import ./game { Game }
+import ./matches { Match, Target }
 import ./replay { Replay }
 import ./screen { Logbook }
 
 // Hunt another blind cave fish's tail, by the ripples that it makes.
 data Options {
-  seed: Seed?,  // play in the pool with this number, and not in a random one
+  seed: Seed?,        // play in the pool with this number, and not in a random one
+  first_to: Target?,  // play a match in one pool, until a fish has won N duels
 }
 
 Options is cli.Cli
@@ -20,15 +22,38 @@ Options is cli.Cli
 fn main() -> u8 {
   options = cli.read<Options>("darkpool") catch e { return cli.report(e) }
   seed = options.seed else u64(Random.below(1_000_000))
-  play(seed) catch e { return io.report(2, "darkpool: {e}") }
+  play(seed, options.first_to) catch e { return io.report(2, "darkpool: {e}") }
   0
 }
 
-fn play(seed: Seed) uses Console, Stdin {
+fn play(seed: Seed, first_to: Target?) uses Console, Stdin {
   Console.print("TAG IN THE DARK POOL, seed {seed}\n\n{screen.help}")
+  if first_to is some(target) { play_match(seed, target) } else { play_single_duel(seed) }
+}
+
+fn play_single_duel(seed: Seed) {
   var game = Game(seed), logbook = Logbook(game.cave.player)
+  play_duel(edit game, edit logbook, heading: [])
+  show(Replay { cave: game.cave, history: game.history })
+}
+
+fn play_match(seed: Seed, first_to: Target) {
+  var contest = Match(first_to), game = Game(seed), logbook = Logbook(game.cave.player)
+  loop {
+    play_duel(edit game, edit logbook, heading: [contest.score_line()])
+    contest.record(game)
+    if contest.is_over() { break }
+    game = game.next(seed, contest.duel_number())
+    logbook = logbook.next(game.cave.player)
+  }
+
+  print_block([contest.verdict()])
+}
+
+// Plays until there's a tag or the player leaves. `heading` goes directly above each picture.
+fn play_duel(edit game: Game, edit logbook: Logbook, heading: [Text]) {
   while game.ending() is none {
-    print_block(logbook.picture())
+    print_block(heading + logbook.picture())
     move = ask_for_move(logbook.prompt()) else break
     report = game.play(move)
     logbook.learn(report)
@@ -36,7 +61,6 @@ fn play(seed: Seed) uses Console, Stdin {
   }
 
   print_block([verdict(game.ending())])
-  show(Replay { cave: game.cave, history: game.history })
 }
 
 fn show(replay: Replay) {

@@ -1,6 +1,8 @@
 // These tests run the real main on a simulated machine.
 import random
 import server/scenarios { becomes_true, run_command, start_command }
+import ./grid { cell_name }
+import ./helpers { tile_in }
 import ./hunter { Hunter }
 
 fn with_tool(scene: fn()) { scenarios.run(main, autostart: false, scene) }
@@ -149,5 +151,76 @@ test "a player who knows only what's felt can win, lose or draw" with scenarios 
     expect output.contains("You tagged its tail.") == (ending != :computer_tags)
     expect output.contains("It tagged your tail.") == (ending != :player_tags)
     expect output.lines().all(line => line.char_count() <= 80)
+  })
+}
+
+// What a run prints after the help, given these words one to a line. It has to end well.
+fn output_of(options: Str, words: Str) -> Text {
+  run = run_command(options, input: words.split(' ').map(word => "{word}\n").join(""))
+  expect run.exit_code == 0 and run.stderr == ""
+  expect run.stdout.lines().all(line => line.char_count() <= 80)
+  after(run.stdout, "{screen.help}\n")
+}
+
+fn after(text: Str, mark: Str) -> Text { text.cut_text(mark).1 else panic("it's printed") }
+
+// The cells that have one of these tiles, in the picture that `text` begins with.
+fn cells_with(text: Str, tiles: [Text]) -> List<Text> {
+  picture = text.lines().map(line => "{line}")
+  List.filled_by(135, cell => cell).filter(cell => tiles.has(tile_in(picture, cell))).map(cell_name)
+}
+
+test "a match is to between 1 and 9 points" with scenarios {
+  with_tool(() => {
+    run = run_command("--first-to {each("0", "10", "x", "-1", "1.5", "")}")
+    expect run.exit_code == 2 and run.stdout == "" and run.stderr.contains("--first-to")
+  })
+}
+
+test "both kinds of help tell of matches" with scenarios {
+  with_tool(() => {
+    expect run_command(each("--help", "--seed 7")).stdout.contains("--first-to N")
+  })
+}
+
+test "duel 1 is the seed's duel, with the score directly above each picture" with scenarios {
+  with_tool(() => {
+    (alone, _) = output_of("--seed 147", "ee w g e e").cut_text("   Your path")
+    expect alone.ends_with("\nTAG! You caught its tail. You win.\n\n")
+    expect alone.count("\n   A B C") == 5 and not alone.contains("Duel")
+
+    scored = alone.replace("\n   A B C", "\nDuel 1. You 0, it 0. First to 1.\n   A B C")
+    expect output_of("--seed 147 --first-to 1", "ee w g e e")
+      .starts_with("{scored}You win the match, 1 to 0.\n")
+  })
+}
+
+test "the next duel starts at once, with the chart and nothing else" with scenarios {
+  with_tool(() => {
+    output = output_of("--seed 147 --first-to 2", "ee w g e e quit")
+    second = after(output, "You win.\n\nDuel 2. You 1, it 0. First to 2.\n")
+    expect cells_with(second, ["██"]) == ["B5", "D6"]
+
+    water = "D3 E3 C4 D4 E4 F4 C5 D5 E5 F5 G5 C6 E6 F6 E7".words().map(cell => "{cell}")
+    own = cells_with(second, ["@ ", "o "])
+    expect own.size == 2 and cells_with(second, ["· "]) == water.filter(cell => not own.has(cell))
+    expect second.contains("You're at rest.") and second.contains("\nTurn 1. Your move?")
+    for gone in ["X ", "x ", "You felt it", "Ripple", "path", "ear miss"] {
+      expect not second.cut_text("Turn 1.").0.contains(gone)
+    }
+
+    expect second.contains(
+      "help)\n\nYou slip away into the dark. Nobody wins.\n\nThe match is unfinished: you 1, it 0.\n"
+    )
+  })
+}
+
+test "a draw scores nothing, and the chart keeps what was felt in its last turn" with scenarios {
+  with_tool(() => {
+    output = output_of("--seed 75 --first-to 1", "w g ww s")
+    second = after(output, "It's a draw.\n\nDuel 2. You 0, it 0. First to 1.\n")
+    expect cells_with(second, ["██"]) == ["G9", "I9", "J9"]
+    expect ["E7", "F6", "F8", "G5"].all(cell => cells_with(second, ["· "]).has(cell))
+    expect second.contains("The match is unfinished: you 0, it 0.\n")
   })
 }

@@ -26,7 +26,7 @@ pub fn Match.new(first_to: Target) -> Match {
 
 // Adds a duel that has ended in a tag, or that the player has left.
 pub fn Match.record(edit self, game: Game) {
-  require not @is_over()
+  proved require not @is_over()
   claim identical(@duels, old @duels + [Replay { cave: game.cave, history: game.history }])
   claim @first_to == old @first_to
 

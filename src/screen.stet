@@ -26,6 +26,8 @@ pub const help = """
     @o you, and your tail   Xx the other fish   ██ rock   ·  water   ░░ unknown
 
   Words work too, as in "hard north". There are also "help" and "quit".
+  Start with --first-to N, from 1 to 9, for a match in one pool. A tag scores a
+  point, both fish keep their charts between duels, and replays come at the end.
   """
 
 // All that the player's fish has felt.
