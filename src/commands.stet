@@ -36,6 +36,33 @@ pub fn parse_for_replay(line: Str) -> ReplayCommand? {
   }
 }
 
+// At the list of a match's duels. `replay` has an index into that list.
+pub type ListCommand = replay(Size) | quit
+
+pub fn parse_for_list(line: Str, duel_count: Size) -> ListCommand? {
+  lower = line.lower_ascii()
+  match lower.trim() {
+    "q" | "quit" => :quit
+    word if word.parse_digits(10) is some(number) and 1 <= number <= duel_count =>
+      :replay(Int(number) - 1)
+    else => none
+  }
+}
+
+test parse_for_list {
+  "1", 12                    => :replay(0)
+  " 12 ", 12                 => :replay(11)
+  "Quit", 12                 => :quit
+  "q", 12                    => :quit
+  "0", 12                    => none
+  "13", 12                   => none
+  "-1", 12                   => none
+  "1 2", 12                  => none
+  "18446744073709551617", 12 => none
+  "all", 12                  => none
+  "", 12                     => none
+}
+
 test parse {
   "n"           => :move(:stroke(:soft, :north))
   "west"        => :move(:stroke(:soft, :west))

@@ -38,6 +38,10 @@ fn play_single_duel(seed: Seed) {
 }
 
 fn play_match(seed: Seed, first_to: Target) {
+  // A replay gives the pool away, so it waits until the match is over, and no play follows it.
+  claim before show(_) { last Match.is_over returned true }
+  claim before play_duel(_, _, _) { show never called }
+
   var contest = Match(first_to), game = Game(seed), logbook = Logbook(game.cave.player)
   loop {
     play_duel(edit game, edit logbook, heading: [contest.score_line()])
@@ -48,6 +52,11 @@ fn play_match(seed: Seed, first_to: Target) {
   }
 
   print_block([contest.verdict()])
+  loop {
+    print_block(contest.list())
+    at = ask_for_duel(contest.duels.size) else break
+    show(contest.duels[at])
+  }
 }
 
 // Plays until there's a tag or the player leaves. `heading` goes directly above each picture.
@@ -84,6 +93,18 @@ fn ask_about_replay(turn: Int) -> ReplayCommand {
     line =
       ask("\nPress Enter to replay turn {turn}, or type \"all\" or \"quit\".") else return :quit
     if commands.parse_for_replay(line) is some(command) { return command }
+  }
+}
+
+// Returns the duel's index, or none if the player quits or the input ends.
+fn ask_for_duel(duel_count: Size) -> Size? {
+  loop {
+    line = try ask("Type a duel's number to replay it, or \"quit\".")
+    match commands.parse_for_list(line, duel_count) {
+      some(:replay(at)) => return at
+      some(:quit) => return none
+      none => {}
+    }
   }
 }
 

@@ -183,15 +183,21 @@ test "both kinds of help tell of matches" with scenarios {
   })
 }
 
-test "duel 1 is the seed's duel, with the score directly above each picture" with scenarios {
+const question = "Type a duel's number to replay it, or \"quit\".\n"
+
+test "duel 1 is the seed's duel under a score, with the same replay on request" with scenarios {
   with_tool(() => {
-    (alone, _) = output_of("--seed 147", "ee w g e e").cut_text("   Your path")
+    output = output_of("--seed 147", "ee w g e e all")
+    (alone, some(replay)) = output.cut_text("   Your path") else panic("there's a replay")
+    expect replay.count("\n  Turn ") == 3 and replay.count(" of 5. You: ") == 5
     expect alone.ends_with("\nTAG! You caught its tail. You win.\n\n")
     expect alone.count("\n   A B C") == 5 and not alone.contains("Duel")
 
     scored = alone.replace("\n   A B C", "\nDuel 1. You 0, it 0. First to 1.\n   A B C")
-    expect output_of("--seed 147 --first-to 1", "ee w g e e")
-      .starts_with("{scored}You win the match, 1 to 0.\n")
+    list = "\nDuel 1: you tagged it in turn 5.\n"
+    expect output_of("--seed 147 --first-to 1", "ee w g e e 0 2 all  1 all quit 1")
+      == "{scored}You win the match, 1 to 0.\n{list}{question.repeat(5)}"
+        + "\n   Your path{replay}{list}{question}"
   })
 }
 
@@ -209,9 +215,15 @@ test "the next duel starts at once, with the chart and nothing else" with scenar
       expect not second.cut_text("Turn 1.").0.contains(gone)
     }
 
-    expect second.contains(
-      "help)\n\nYou slip away into the dark. Nobody wins.\n\nThe match is unfinished: you 1, it 0.\n"
-    )
+    expect after(second, "help)\n\n") == """
+      You slip away into the dark. Nobody wins.
+
+      The match is unfinished: you 1, it 0.
+
+      Duel 1: you tagged it in turn 5.
+      Duel 2: you left in turn 1.
+      {question}
+      """
   })
 }
 
@@ -221,6 +233,32 @@ test "a draw scores nothing, and the chart keeps what was felt in its last turn"
     second = after(output, "It's a draw.\n\nDuel 2. You 0, it 0. First to 1.\n")
     expect cells_with(second, ["██"]) == ["G9", "I9", "J9"]
     expect ["E7", "F6", "F8", "G5"].all(cell => cells_with(second, ["· "]).has(cell))
-    expect second.contains("The match is unfinished: you 0, it 0.\n")
+    expect after(second, "The match is unfinished: you 0, it 0.\n\n")
+      == "Duel 1: a draw in turn 4.\nDuel 2: you left in turn 1.\n{question}"
+  })
+}
+
+test "no ripple is carried into the next duel, or into its replay" with scenarios {
+  with_tool(() => {
+    output = output_of("--seed 204 --first-to 2", "n n s s x x quit 2 all")
+    second = after(output, "The other fish wins.\n\nDuel 2. You 0, it 1. First to 2.\n")
+    expect second.count("You keep still.") == 2 and not second.contains("ripple from")
+    expect second.count(" of 2. You: still.") == 2 and not second.contains("~~")
+    expect second.count("Duel 2: you left in turn 3.") == 2
+  })
+}
+
+test "the list comes back after a replay's last turn, or a quit within it" with scenarios {
+  with_tool(() => {
+    (answers, frames, lists) = each(
+      ("1", 0, 2),
+      ("1  quit", 1, 2),
+      ("1     ", 5, 2),
+      ("2 2", 0, 3),
+      ("1 quit 1 all quit 1", 5, 3),
+    )
+    output = output_of("--seed 147 --first-to 2", "ee w g e e quit {answers}")
+    expect output.count(" of 5. You: ") == frames and output.ends_with(question)
+    expect output.count("Duel 2: you left in turn 1.\n{question}") == lists
   })
 }

@@ -77,3 +77,18 @@ pub fn Match.verdict(self) -> Text {
     none => "The match is unfinished: you {yours}, it {its}."
   }
 }
+
+// How each duel ended.
+pub fn Match.list(self) -> List<Text> {
+  List.filled_by(@duels.size, at => "Duel {at + 1}: {describe(@duels[at])}.")
+}
+
+fn describe(duel: Replay) -> Text {
+  turns = duel.history.size
+  match duel.ending() {
+    some(:player_tags) => "you tagged it in turn {turns}"
+    some(:computer_tags) => "it tagged you in turn {turns}"
+    some(:both_tag) => "a draw in turn {turns}"
+    none => "you left in turn {turns + 1}"
+  }
+}

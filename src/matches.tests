@@ -49,3 +49,12 @@ test "a match is over when a fish has enough points, or the player leaves" {
   contest = match_after(first_to, duels)
   expect contest.verdict() == verdict and contest.is_over()
 }
+
+test "the list says how each duel ended, and in which turn" {
+  expect match_after(3, "lwdq").list().join("\n") == """
+    Duel 1: it tagged you in turn 4.
+    Duel 2: you tagged it in turn 5.
+    Duel 3: a draw in turn 4.
+    Duel 4: you left in turn 3.
+    """
+}
