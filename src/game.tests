@@ -131,3 +131,30 @@ test "the computer keeps just what it has felt, and gives no chance to rock that
     game = game.next(seed, number)
   }
 }
+
+test "in a long match, the computer's map never gives a chance to rock that it has felt" {
+  set_time_limit(120s)
+  (north, south) = (Move.stroke(:soft, :north), Move.stroke(:soft, :south))
+  var game = played(Game(204), [north, north, south, south]), rock = Set<Cell>()
+  for number in 2..=9 {
+    for past in game.history { rock.extend(past.turn.computer.surroundings.rock) }
+    game = played(game.next(204, number), List.filled(100, Move.still))
+    expect game.ending() == :computer_tags
+    expect game.history.all(past => rock.all(cell => past.map[cell] == 0.0))
+  }
+
+  expect rock.size > 12
+}
+
+type Routine = List<Move> where 1 <= it.size <= 4
+
+// 300 turns are several times what a hunt should take, so that only a stall can use them up.
+test "a chart from earlier duels doesn't make the computer stall" (seed: u32, routine: Routine) {
+  set_time_limit(120s)
+  var game = Game(seed)
+  for number in 2..=5 {
+    game = played(game, List.filled_by(300, turn => routine[turn % routine.size]))
+    expect game.ending() is not none
+    game = game.next(seed, number)
+  }
+}

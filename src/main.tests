@@ -1,6 +1,8 @@
 // These tests run the real main on a simulated machine.
 import random
 import server/scenarios { becomes_true, run_command, start_command }
+import ./cave { Cave }
+import ./fish { all_moves }
 import ./grid { cell_name }
 import ./helpers { tile_in }
 import ./hunter { Hunter }
@@ -261,4 +263,105 @@ test "the list comes back after a replay's last turn, or a quit within it" with 
     expect output.count(" of 5. You: ") == frames and output.ends_with(question)
     expect output.count("Duel 2: you left in turn 1.\n{question}") == lists
   })
+}
+
+test "a match goes on until one fish has enough points" with scenarios {
+  set_time_limit(120s)
+  with_tool(() => {
+    short = output_of("--seed 204 --first-to 2", "x ".repeat(40))
+    long = output_of("--seed 204 --first-to 9", "n n s s " + "x ".repeat(150))
+    listed = [
+      after(short, "The other fish wins.\n\nThe other fish wins the match, 2 to 0.\n\n"),
+      after(long, "The other fish wins.\n\nThe other fish wins the match, 9 to 0.\n\n"),
+    ].map(list => list.cut_text(question).0.count(": it tagged you in turn "))
+    expect listed == [2, 9]
+  })
+}
+
+test "duel 2 starts in the same places, however duel 1 went" with scenarios {
+  with_tool(() => {
+    (options, moves, turns) =
+      each(("--first-to 2", "x ".repeat(24), 24), ("--first-to 9", "n n s s ", 4))
+    output = output_of("--seed 204 {options}", "{moves}quit 2")
+    expect output.contains("Duel 1: it tagged you in turn {turns}.\nDuel 2: you left in turn 1.\n")
+
+    unplayed = Replay { cave: Cave.for_duel(Cave(204).pool, 204, 2), history: [] }
+    expect after(output, question).starts_with("\n{unplayed.summary().join("\n")}\n")
+  })
+}
+
+fn block(lines: [Text]) -> Text { "\n{lines.join("\n")}\n" }
+
+// The player swims at random for `turns` in all, and then leaves, unless the match is over by then.
+test "a match prints only the score and the player's own reports, and then the replays" (
+  seed: Seed,
+  first_to: Target,
+  turns: u8,
+) with scenarios {
+  set_time_limit(120s)
+  var game = Game(seed), logbook = Logbook(game.cave.player), rng = random.new(seed)
+  var yours = 0, its = 0, turns_left = Int(turns) % 32, duels = List<Replay>(), list = List<Text>()
+  var input = "", expected = "TAG IN THE DARK POOL, seed {seed}\n\n{screen.help}\n"
+  while max(yours, its) < first_to {
+    number = duels.size + 1
+    if number > 1 {
+      game = game.next(seed, number)
+      logbook = logbook.next(game.cave.player)
+    }
+
+    var turn = 0
+    while game.ending() is none {
+      turn += 1
+      expected.add("\nDuel {number}. You {yours}, it {its}. First to {first_to}.")
+      expected.add("{block(logbook.picture())}{logbook.prompt()}\n")
+      if turns_left == 0 { break }
+      turns_left -= 1
+      move = all_moves[rng.below(10)]
+      input.add(line_for(move))
+      _ = game.play(move)
+      report = game.history[turn - 1].turn.player
+      logbook.learn(report)
+      expected.add(block(screen.narrate(report)))
+    }
+
+    expected.add("\n{verdict(game.ending())}\n")
+    duels.push(Replay { cave: game.cave, history: game.history })
+    list.push("Duel {number}: {how_it_ended(game.ending())} in turn {turn}.")
+    ending = game.ending() else break
+    if ending == :player_tags { yours += 1 }
+    if ending == :computer_tags { its += 1 }
+  }
+
+  if game.ending() is none {
+    input.add("quit\n")
+    expected.add("\nThe match is unfinished: you {yours}, it {its}.\n")
+  } else {
+    winner = if yours > its { "You win" } else { "The other fish wins" }
+    expected.add("\n{winner} the match, {max(yours, its)} to {min(yours, its)}.\n")
+  }
+
+  expected.add(block(list) + question)
+  for at, duel in duels {
+    input.add("{at + 1}\n")
+    expected.add(block(duel.summary()))
+    if not duel.history.is_empty() {
+      input.add("all\n")
+      expected.add("\nPress Enter to replay turn 1, or type \"all\" or \"quit\".\n")
+    }
+
+    for turn in 0..duel.history.size { expected.add(block(duel.frame(turn))) }
+    expected.add(block(list) + question)
+  }
+
+  with_tool(() => {
+    run = run_command("--seed {seed} --first-to {first_to}", input: input)
+    expect run.stdout == expected and run.stderr == "" and run.exit_code == 0
+  })
+}
+
+table how_it_ended(ending: Ending?) -> Str {
+  some(:player_tags)   => "you tagged it"
+  some(:computer_tags) => "it tagged you"
+  some(:both_tag)      => "a draw"
+  none                 => "you left"
 }
