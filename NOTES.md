@@ -1,7 +1,10 @@
 # Notes
 
 ## Open questions
-None.
+- Should the `?` marks allow for rock that I haven't felt? The ticket says "going round rock as
+  ripples do", and its cases fit both my chart and the true pool. The true pool would give unfelt
+  rock away, against rule 5, so the marks count unknown cells as water. So a mark may lie on unfelt
+  rock, and if such rock bent or delayed the ripple, the cell where it really began may have none.
 
 ## Rules that must always hold
 1. A ripple arrives after exactly the time that its shortest water path requires.
@@ -16,6 +19,8 @@ None.
 9. Each fish carries into a match's next duel exactly the water and rock that it has felt.
 10. The score is always the count of duels that each fish has won, and the match is won exactly when
     one count reaches the number after `--first-to`.
+11. The `?` marks always belong to the last ripple in my list, and are measured from where I felt it.
+12. Marks change nothing in play: the same seed and moves give the same duel or match as without them.
 
 ## Other rules
 - The pool is 15 cells by 9, with 24 of rock. No two cells are more than 30 apart by water. Its
@@ -41,6 +46,13 @@ None.
   both north and east. Of two opposite sides, north or west wins.
 - A ripple is violent, strong, clear, weak or faint. Within 3 cells, a hard stroke's is violent and a
   soft one's is clear. Each 3 cells more take off a grade, down to faint. It never dies out.
+- A cell is marked if a soft or a hard stroke there would be felt with my last ripple's strength and
+  direction. That goes by my chart as it is now, so rock that I feel later can move the marks. It
+  doesn't ask whether the other fish could have been there, or the ripple had the time to arrive.
+- A mark is a `?` in place of a cell's first character. Rock that I've felt isn't marked, and my `@`
+  and `o` cover a mark.
+- Nothing is marked before a duel's first ripple, or if I've felt the other fish in the last
+  ripple's turn or since.
 - A near miss is a turn in which a head is within 2 cells of water of the other's tail after some
   beat, and that fish doesn't tag.
 - The computer treats rock that it hasn't felt as water, so its map may be confidently wrong.
