@@ -8,7 +8,7 @@ import ./cave { longest_path, min_starting_distance, resting_places }
 import ./fish { Fish, Move, Stroke }
 import ./grid { Cell, Direction, cell_count, open_distance }
 import ./pool { Distances, Pool }
-import ./ripples { Bearing, Feeling, bearing, beats_per_turn, strength }
+import ./ripples { Bearing, Feeling, bearings_at, beats_per_turn, strength }
 import ./senses { Chart, Report, Sighting, blank_chart }
 
 // No ripple is older than this when it arrives.
@@ -227,19 +227,6 @@ fn detour_chance(extra_cells: Int) -> F64 {
     5..=6 => 0.01
     else => 0.001
   }
-}
-
-// For each cell, the side on which a ripple from there would be felt at `listener`.
-fn bearings_at(pool: Pool, listener: Cell, distances: Distances) -> List<Bearing?> {
-  from_side = Direction.all.map(side => {
-    pool.water_beside(listener, side).map(beside => pool.distances_from(beside))
-  })
-
-  List.filled_by(cell_count, origin => bearing(side => {
-    from_side[Int(side)] is some(nearer)
-      and nearer[origin] is some(steps)
-      and distances[origin] == steps + 1
-  }))
 }
 
 // Rocks that we haven't felt can bend a ripple, usually by no more than one point of the compass.

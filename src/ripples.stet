@@ -32,7 +32,7 @@ pub table Bearing | dx: Int | dy: Int | text: Str {
 
 // Where a ripple is felt from, given the sides on which it enters a cell. If it comes round a rock
 // on two opposite sides at once, the north or the west wins.
-pub fn bearing(enters_on: fn(Direction) -> Bool) -> Bearing? {
+fn bearing(enters_on: fn(Direction) -> Bool) -> Bearing? {
   dx = if enters_on(:west) { -1 } else if enters_on(:east) { 1 } else { 0 }
   dy = if enters_on(:north) { -1 } else if enters_on(:south) { 1 } else { 0 }
   Bearing.all.first_where(point => point.dx == dx and point.dy == dy)
@@ -162,3 +162,30 @@ pub fn Inbound.crests(self) -> List<Cell> {
 }
 
 fn older(ripple: Ripple) -> Ripple { Ripple { ..ripple, age: ripple.age + 1 } }
+
+// For each cell, the side on which a ripple from there would be felt at `listener`.
+pub fn bearings_at(pool: Pool, listener: Cell, distances: Distances) -> List<Bearing?> {
+  from_side = Direction.all.map(side => {
+    pool.water_beside(listener, side).map(beside => pool.distances_from(beside))
+  })
+
+  List.filled_by(cell_count, origin => bearing(side => {
+    from_side[Int(side)] is some(nearer)
+      and nearer[origin] is some(steps)
+      and distances[origin] == steps + 1
+  }))
+}
+
+// The cells from which a soft or a hard stroke would be felt like this, in this pool.
+pub fn Feeling.origins(self, pool: Pool) -> List<Cell> {
+  distances = pool.distances_from(@at)
+  bearings = bearings_at(pool, @at, distances)
+  var cells = List<Cell>()
+  for origin in 0..cell_count {
+    is_in_range = distances[origin] is some(distance)
+      and Stroke.all.any(stroke => strength(stroke, distance) == @strength)
+    if is_in_range and bearings[origin] == @from { cells.push(origin) }
+  }
+
+  cells
+}

@@ -1,3 +1,5 @@
+import ./cave { Cave, Seed }
+import ./grid { cell_name }
 import ./helpers { at, pool_with_rocks }
 
 // The beat on which a fish that keeps still feels one stroke, and what it feels.
@@ -42,4 +44,39 @@ test "a fish that swims at a ripple can't slip through it" {
   inbound.add(at("A1"), :soft)
   expect inbound.spread(at("B1")).map(arrival => arrival.at) == [at("B1")]
   expect inbound.ripples.is_empty()
+}
+
+fn origins_of(rocks: Str, listener: Str, from: Bearing, felt: Strength) -> Text {
+  feeling = Feeling { at: at(listener), from, strength: felt }
+  feeling.origins(pool_with_rocks(rocks)).map(cell_name).join(" ")
+}
+
+test origins_of {
+  "", "A5", :east, :clear         => "B5 C5 D5 H5 I5 J5"
+  "", "A5", :north_east, :violent => "B3 B4 C4"
+  "", "A5", :north, :faint        => ""
+  "B1 A2", "C1", :west, :violent  => ""
+  "C5", "D5", :north, :strong     => "B1 C1 D1 A2 B2 C2 A3 B3 A4 A5 B5"
+  "C5", "D5", :south, :strong     => "A6 A7 B7 A8 B8 C8 B9 C9 D9"
+}
+
+test "a ripple's origins are just the cells from which a real one is felt that way" (seed: Seed) {
+  cave = Cave(seed)
+  listener = cave.player.head
+  var sources = Map<(Bearing, Strength), List<Cell>>()
+  for origin, is_water in cave.pool.is_water {
+    if not is_water or origin == listener { continue }
+    for stroke in Stroke.all {
+      (_, from, felt) = wait_for(cave.pool, stroke, cell_name(origin), cell_name(listener))
+        else panic("a cave's water is connected")
+      sources.get_or_insert((from, felt), []).push_unique(origin)
+    }
+  }
+
+  for from in Bearing.all {
+    for felt in Strength.all {
+      feeling = Feeling { at: listener, from, strength: felt }
+      expect feeling.origins(cave.pool) == (sources.get((from, felt)) else [])
+    }
+  }
 }
