@@ -1,7 +1,7 @@
 import ./cave { Seed, resting_places }
 import ./fish { all_moves }
 import ./grid { Direction, open_distance }
-import ./helpers { at, plain_distances, pool_with_rocks, random_turns }
+import ./helpers { at, model_side, model_strength, plain_distances, pool_with_rocks, random_turns }
 import ./ripples { Strength }
 
 fn duel_between(player: Fish, computer: Fish, rocks: Str = "") -> Duel {
@@ -87,23 +87,6 @@ fn model_feelings(
   }
 
   felt
-}
-
-fn model_side(distances: Map<Int, Int>, cell: Int) -> (Int, Int) {
-  var dx = 0, dy = 0
-  for step in [1, -1] {
-    if 0 <= cell % 15 + step < 15 and distances.get(cell + step) == distances[cell] - 1 {
-      dx = step
-    }
-
-    if distances.get(cell + 15 * step) == distances[cell] - 1 { dy = step }
-  }
-
-  (dx, dy)
-}
-
-fn model_strength(stroke: Stroke, distance: Int) -> Strength {
-  Strength.all[max((if stroke is :hard { 5 } else { 3 }) - distance.ceil_div(3), 0)]
 }
 
 fn feelings_in(reports: [Report]) -> List<List<(Int, Int, Int, Strength)>> {

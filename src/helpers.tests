@@ -2,9 +2,10 @@
 import random
 import ./cave { Cave, Seed }
 import ./duel { Duel, Turn }
-import ./fish { all_moves }
+import ./fish { Stroke, all_moves }
 import ./grid { Cell, width }
 import ./pool { Pool }
+import ./ripples { Strength }
 
 // The cell with a name such as "C4".
 pub fn at(name: Str) -> Cell { Int(name[1] - '1') * width + Int(name[0] - 'A') }
@@ -33,6 +34,24 @@ pub fn plain_distances(pool: Pool, from: Int) -> Map<Int, Int> {
   }
 
   distances
+}
+
+// The side from which a ripple with these distances is felt in a cell, as (dx, dy).
+pub fn model_side(distances: Map<Int, Int>, cell: Int) -> (Int, Int) {
+  var dx = 0, dy = 0
+  for step in [1, -1] {
+    if 0 <= cell % 15 + step < 15 and distances.get(cell + step) == distances[cell] - 1 {
+      dx = step
+    }
+
+    if distances.get(cell + 15 * step) == distances[cell] - 1 { dy = step }
+  }
+
+  (dx, dy)
+}
+
+pub fn model_strength(stroke: Stroke, distance: Int) -> Strength {
+  Strength.all[max((if stroke is :hard { 5 } else { 3 }) - distance.ceil_div(3), 0)]
 }
 
 // The turns of a duel in which both fish swim at random.

@@ -60,13 +60,24 @@ pub fn Logbook.learn(edit self, report: Report) {
   if report.surroundings.other is some(sighting) { @last_sighting = (@turns, sighting) }
 }
 
-pub fn Logbook.picture(self) -> List<Text> { beside(draw(cell => @tile(cell)), @panel()) }
+pub fn Logbook.picture(self) -> List<Text> {
+  marks = @marks()
+  beside(draw(cell => @tile(cell, is_marked: marks.has(cell))), @panel())
+}
 
 pub fn Logbook.prompt(self) -> Text {
   "Turn {@turns + 1}. Your move? (n e s w, nn ee ss ww, g, x, help)"
 }
 
-fn Logbook.tile(self, cell: Cell) -> Text {
+// Where the latest ripple may have begun, unless a sighting is as recent. This goes by the chart,
+// since the true pool would give away rock that the fish hasn't felt.
+fn Logbook.marks(self) -> List<Cell> {
+  (ripple_turn, feeling) = @ripples.last() else return []
+  if @last_sighting is some((turn, _)) and turn >= ripple_turn { return [] }
+  feeling.origins(@chart.open_pool())
+}
+
+fn Logbook.tile(self, cell: Cell, is_marked: Bool) -> Text {
   if cell == @fish.head { return "@ " }
   if cell == @fish.tail() { return "o " }
   if @last_sighting is some((turn, other)) and turn == @turns {
@@ -75,8 +86,8 @@ fn Logbook.tile(self, cell: Cell) -> Text {
   }
 
   match @chart.terrain[cell] {
-    :unknown => dark_tile
-    :water => water_tile
+    :unknown => if is_marked { "?░" } else { dark_tile }
+    :water => if is_marked { "? " } else { water_tile }
     :rock => rock_tile
   }
 }

@@ -1,7 +1,9 @@
 import ./cave { Cave, Seed }
 import ./duel { Duel }
 import ./grid { Direction, open_distance }
-import ./helpers { at, plain_distances, pool_with_rocks, random_turns, tile_in }
+import ./helpers {
+  at, model_side, model_strength, plain_distances, pool_with_rocks, random_turns, tile_in,
+}
 import ./pool { Pool }
 import ./ripples { Bearing }
 import ./senses { Surroundings }
@@ -67,24 +69,42 @@ fn model_water(pool: Pool, before: Fish, report: Report) -> (Int, Map<Int, Int>)
   (range, near)
 }
 
-// `marks` has the cells where a fish is drawn.
-fn check_picture(logbook: Logbook, pool: Pool, known: Set<Int>, marks: Map<Int, Text>) {
+fn may_have_begun(pool: Pool, origin: Int, ripple: Feeling) -> Bool {
+  if not pool.is_water[origin] { return false }
+  distances = plain_distances(pool, origin)
+  distances.get(ripple.at) is some(steps)
+    and model_side(distances, ripple.at) == (ripple.from.dx, ripple.from.dy)
+    and Stroke.all.any(stroke => model_strength(stroke, steps) == ripple.strength)
+}
+
+// `fish_tiles` has the cells where a fish is drawn, and `ripple` is the one that should be marked.
+fn check_picture(
+  logbook: Logbook,
+  pool: Pool,
+  known: Set<Int>,
+  fish_tiles: Map<Int, Text>,
+  ripple: Feeling?,
+) {
   picture = logbook.picture()
+  var charted = Pool {}
+  for cell in known { charted.is_water[cell] = pool.is_water[cell] }
   for cell, is_water in pool.is_water {
     terrain = if not known.has(cell) { "░░" } else if is_water { "· " } else { "██" }
-    expect tile_in(picture, cell) == (marks.get(cell) else terrain)
+    is_marked = ripple is some(felt) and may_have_begun(charted, cell, felt)
+    tile = if is_marked { "?{terrain.char_list()[1]}" } else { terrain }
+    expect tile_in(picture, cell) == (fish_tiles.get(cell) else tile)
   }
 }
 
-fn own_marks(fish: Fish) -> Map<Int, Text> {
+fn own_tiles(fish: Fish) -> Map<Int, Text> {
   Map.of_pairs([(Int(fish.head), "@ "), (fish.tail(), "o ")])
 }
 
 // Checks each picture of a random duel against `known`, the cells that the fish has felt.
 fn check_random_duel(cave: Cave, seed: Seed, edit logbook: Logbook, edit known: Set<Int>) {
-  var fish = cave.player
+  var fish = cave.player, ripple: Feeling? = none
   known.extend([Int(fish.head), fish.tail()])
-  check_picture(logbook, cave.pool, known, own_marks(fish))
+  check_picture(logbook, cave.pool, known, own_tiles(fish), ripple)
   for turn in random_turns(cave, seed, 30) {
     (range, near) = model_water(cave.pool, fish, turn.player)
     fish = turn.player.fish
@@ -97,14 +117,16 @@ fn check_random_duel(cave: Cave, seed: Seed, edit logbook: Logbook, edit known: 
     other = turn.computer.fish
     has_touched = [turn.player, turn.computer].any(side => side.obstacle is some(:head | :tail))
     is_felt = has_touched or near.has(other.head) or near.has(other.tail())
-    var marks = own_marks(fish)
+    var fish_tiles = own_tiles(fish)
+    ripple = turn.player.feelings.last() else ripple
     if is_felt {
-      (marks[other.head], marks[other.tail()]) = ("X ", "x ")
+      (fish_tiles[other.head], fish_tiles[other.tail()]) = ("X ", "x ")
+      ripple = none
       known.extend([other.head, other.tail()])
     }
 
     logbook.learn(turn.player)
-    check_picture(logbook, cave.pool, known, marks)
+    check_picture(logbook, cave.pool, known, fish_tiles, ripple)
   }
 }
 
@@ -182,4 +204,39 @@ test "the help doesn't promise that a ripple from the north began to the north" 
   _ = duel.play(:still, :stroke(:soft, :east))
   expect duel.play(:still, :still).player.feelings.map(feeling => feeling.from) == [Bearing.north]
   expect help.lines().all(line => not line.contains("straight up") or line.contains("open water"))
+}
+
+fn marked_cells(logbook: Logbook) -> Text { logbook.marks().map(cell_name).join(" ") }
+
+test "a sighting in a ripple's turn, or since, clears the marks until a later turn's ripple" {
+  ripple = Feeling { at: at("B2"), from: :east, strength: :strong }
+  other = Sighting { head: at("B3"), tail: at("B4") }
+  var logbook = Logbook(player)
+  for (report, marked) in [
+    (still_report([ripple], other), ""),
+    (still_report([]), ""),
+    (still_report([ripple]), "F2 G2 H2"),
+    (still_report([]), "F2 G2 H2"),
+    (still_report([], other), ""),
+    (still_report([ripple]), "F2 G2 H2"),
+  ] {
+    logbook.learn(report)
+    expect marked_cells(logbook) == marked
+  }
+}
+
+test "rock moves the marks only once it's been felt" {
+  var logbook = Logbook(player)
+  var duel = Duel(Cave {
+    pool: pool_with_rocks("E2"),
+    player,
+    computer: Fish { head: at("F2"), heading: :west },
+  })
+
+  // The rock bends F2's ripple, so that it's felt from the north-east.
+  for move in [Move.stroke(:hard, :south), :still] { logbook.learn(duel.play(:still, move).player) }
+  expect marked_cells(logbook) == "E1 F1 G1"
+
+  logbook.learn(duel.play(:stroke(:soft, :east), :still).player)
+  expect marked_cells(logbook) == "E1 F1 G1 F2"
 }
