@@ -365,3 +365,67 @@ table how_it_ended(ending: Ending?) -> Str {
   some(:both_tag)      => "a draw"
   none                 => "you left"
 }
+
+// The last picture that a run prints during play.
+fn last_picture(options: Str, words: Str) -> Text {
+  blocks = output_of(options, words).split_text("   A B C").map(text => "   A B C{text}")
+  blocks.last_where(text => text.contains("Your move?")) else panic("a duel has a picture")
+}
+
+// That picture's marks on water and on unknown cells.
+fn marks_after(options: Str, words: Str) -> (Text, Text) {
+  picture = last_picture(options, words)
+  (cells_with(picture, ["? "]).sorted().join(" "), cells_with(picture, ["?░"]).sorted().join(" "))
+}
+
+test "marks come with the first ripple, and stay as the fish swims on" with scenarios {
+  with_tool(() => {
+    expect marks_after("--seed 20", "quit") == ("", "")
+    expect marks_after("--seed 20", "ss") == ("", "")
+    expect marks_after("--seed 20", "ss e") == ("", "F8 G8 H8")
+    expect marks_after("--seed 20", "ss e g") == ("", "F8 G8 H8")
+    expect last_picture("--seed 20", "ss e g").contains("\n8 │· o @ · · ?░?░?░░░")
+  })
+}
+
+test "only a turn's last ripple is marked, and the fish's head covers a mark" with scenarios {
+  with_tool(() => {
+    expect marks_after("--seed 1087", "ww nn") == ("D6", "D4 D5")
+    expect marks_after("--seed 1087", "ww nn n") == ("D4 D5", "")
+    expect cells_with(last_picture("--seed 1087", "ww nn n"), ["@ "]) == ["D6"]
+  })
+}
+
+test "marks are measured from where the ripple was felt" with scenarios {
+  with_tool(() => {
+    expect marks_after("--seed 545", "ww nn ww") == ("", "A7 B7 B8 C7 C8 C9 D8 D9 E9")
+  })
+}
+
+test "a newer ripple replaces the marks" with scenarios {
+  with_tool(() => {
+    expect marks_after("--seed 2219", "ee s g nn w") == ("", "A1 B1 C1 D1 E1 F1 G1")
+    expect marks_after("--seed 2219", "ee s g nn w g") == ("K1 L1", "D1 E1 F1 J1")
+  })
+}
+
+test "marks go round rock, and are gone when the other fish is felt" with scenarios {
+  with_tool(() => {
+    options = each("--seed 147", "--seed 147 --first-to 2")
+    expect marks_after(options, "ee w g")
+      == ("E6 E7 F5 F6 G5", "G9 H8 H9 I7 I8 I9 J6 J7 J8 K5 K6 K7 L5 L6 M5")
+    expect cells_with(last_picture(options, "ee w g"), ["o "]) == ["E5"]
+    expect marks_after(options, "ee w g e") == ("", "")
+  })
+}
+
+test "neither the next duel's first picture nor a replay has marks" with scenarios {
+  with_tool(() => {
+    options = "--seed 147 --first-to 2"
+    expect last_picture(options, "ee w g e e").contains("\nTurn 1. Your move?")
+    expect marks_after(options, "ee w g e e") == ("", "")
+
+    replay = after(output_of(options, "ee w g e e quit 1 all"), question)
+    expect replay.count(" of 5. You: ") == 5 and not replay.contains("?")
+  })
+}
