@@ -25,6 +25,9 @@ pub const help = """
 
     @o you, and your tail   Xx the other fish   ██ rock   ·  water   ░░ unknown
 
+  A ? marks each cell where the latest ripple may have begun, going by the rock
+  that you've felt. The other fish may have swum on since.
+
   Words work too, as in "hard north". There are also "help" and "quit".
   Start with --first-to N, from 1 to 9, for a match in one pool. A tag scores a
   point, both fish keep their charts between duels, and replays come at the end.

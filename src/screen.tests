@@ -240,3 +240,9 @@ test "rock moves the marks only once it's been felt" {
   logbook.learn(duel.play(:stroke(:soft, :east), :still).player)
   expect marked_cells(logbook) == "E1 F1 G1 F2"
 }
+
+test "the help says what a mark means, within 80 columns" {
+  expect help.contains("? marks each cell where the latest ripple may have begun")
+  expect help.contains("may have swum on since")
+  expect help.lines().all(line => line.char_count() <= 80)
+}
