@@ -1,7 +1,7 @@
 // How a stroke's ripple spreads, and what the other fish feels of it.
 import ./fish { Stroke }
 import ./grid { Cell, Direction, cell_count, neighbor }
-import ./pool { Distances, Pool, are_shortest, has_path, is_shortest }
+import ./pool { Distances, Pool, are_shortest, has_path, is_shortest, paths_reverse }
 
 // A ripple spreads one cell in each beat.
 pub const beats_per_turn = 3
@@ -165,9 +165,30 @@ fn older(ripple: Ripple) -> Ripple { Ripple { ..ripple, age: ripple.age + 1 } }
 
 // For each cell, the side on which a ripple from there would be felt at `listener`.
 pub fn bearings_at(pool: Pool, listener: Cell, distances: Distances) -> List<Bearing?> {
+  proved require are_shortest(distances, pool, listener)
+  claim result.size == cell_count
+  claim every origin: Cell {
+    if distances[origin] is some(steps) {
+      result[origin] == bearing_of_paths(pool, origin, listener, steps)
+    }
+  }
+
+  proof paths_reverse(pool)
   from_side = Direction.all.map(side => {
     pool.water_beside(listener, side).map(beside => pool.distances_from(beside))
   })
+
+  prove every origin: Cell {
+    every side: Direction {
+      if distances[origin] is some(steps) {
+        (from_side[Int(side)] is some(nearer)
+            and nearer[origin] is some(fewer)
+            and steps == fewer + 1)
+          == (neighbor(listener, side) is some(before)
+            and has_path(pool, origin, before, steps - 1))
+      }
+    }
+  }
 
   List.filled_by(cell_count, origin => bearing(side => {
     from_side[Int(side)] is some(nearer)
@@ -176,16 +197,65 @@ pub fn bearings_at(pool: Pool, listener: Cell, distances: Distances) -> List<Bea
   }))
 }
 
+// A soft or a hard stroke at `origin` sends a ripple whose shortest water paths reach the cell
+// where this one was felt, with its strength and from its side.
+pub spec fn may_have_begun_at(pool: Pool, origin: Cell, felt: Feeling) -> Bool {
+  any steps: Size {
+    is_shortest(pool, origin, felt.at, steps)
+      and (strength(:soft, steps) == felt.strength or strength(:hard, steps) == felt.strength)
+      and bearing_of_paths(pool, origin, felt.at, steps) == felt.from
+  }
+}
+
+spec fn bearing_of_paths(pool: Pool, from: Cell, to: Cell, steps: Int) -> Bearing? {
+  bearing(side => neighbor(to, side) is some(before) and has_path(pool, from, before, steps - 1))
+}
+
 // The cells from which a soft or a hard stroke would be felt like this, in this pool.
 pub fn Feeling.origins(self, pool: Pool) -> List<Cell> {
+  claim every cell: Cell { result.has(cell) == may_have_begun_at(pool, cell, self) }
+
+  // Paths are as long either way, so there's no need to flood the pool from each origin.
+  proof paths_reverse(pool)
   distances = pool.distances_from(@at)
   bearings = bearings_at(pool, @at, distances)
   var cells = List<Cell>()
   for origin in 0..cell_count {
+    invariant every done: Cell {
+      cells.has(done) == (done < origin and may_have_begun_at(pool, done, self))
+    }
+
+    prove every steps: Size {
+      is_shortest(pool, origin, @at, steps) == (distances[origin] == steps)
+    }
+
+    prove if distances[origin] is some(steps) {
+      is_shortest(pool, origin, @at, steps)
+        and bearings[origin] == bearing_of_paths(pool, origin, @at, steps)
+    }
+
     is_in_range = distances[origin] is some(distance)
       and Stroke.all.any(stroke => strength(stroke, distance) == @strength)
+    prove (is_in_range and bearings[origin] == @from) == may_have_begun_at(pool, origin, self)
     if is_in_range and bearings[origin] == @from { cells.push(origin) }
   }
 
   cells
+}
+
+// In the pool that a ripple really crossed, the cell where it began is never ruled out.
+pub proof fn true_origin_is_found(pool: Pool, arrival: Arrival) {
+  require are_shortest(arrival.ripple.distances, pool, arrival.ripple.origin)
+  require arrival.ripple.is_at(arrival.at)
+  claim if arrival.feeling() returns felt { may_have_begun_at(pool, arrival.ripple.origin, felt) }
+
+  Ripple { origin, age, distances, .. } = arrival.ripple
+  prove is_shortest(pool, origin, arrival.at, age)
+  prove every side: Direction {
+    enters(distances, arrival.at, side)
+      == (neighbor(arrival.at, side) is some(before) and has_path(pool, origin, before, age - 1))
+  }
+
+  prove bearing(side => enters(distances, arrival.at, side))
+    == bearing_of_paths(pool, origin, arrival.at, age)
 }

@@ -2,7 +2,7 @@
 import ./fish { Fish, Move, Obstacle, Stroke }
 import ./grid { Cell, cell_count, cell_name }
 import ./picture { beside, dark_tile, draw, rock_tile, water_tile }
-import ./ripples { Feeling, Strength, strength }
+import ./ripples { Feeling, Strength, may_have_begun_at, strength }
 import ./senses { Chart, Report, Sighting, has_learned, is_carried_over }
 
 const ripples_listed = 5
@@ -41,8 +41,23 @@ pub type Logbook {
   ripples: List<(Size, Feeling)> = [],
   last_sighting: (Size, Sighting)? = none,
 }
+  claim if @ripples.last() is some((turn, _)) { turn <= @turns }
+  claim if @last_sighting is some((turn, _)) { turn <= @turns }
 
-pub fn Logbook.new(fish: Fish) -> Logbook { Logbook { chart: Chart(fish), fish } }
+// The last ripple in the list, if it's from a later turn than any sighting.
+spec fn Logbook.ripple_to_mark(self) -> Feeling? {
+  match (@ripples.last(), @last_sighting) {
+    (some((_, felt)), none) => felt
+    (some((turn, felt)), some((sighting_turn, _))) if turn > sighting_turn => felt
+    else => none
+  }
+}
+
+pub fn Logbook.new(fish: Fish) -> Logbook {
+  claim result.ripple_to_mark() is none
+
+  Logbook { chart: Chart(fish), fish }
+}
 
 // The logbook for a match's next duel, in which the fish starts here.
 pub fn Logbook.next(self, fish: Fish) -> Logbook {
@@ -55,6 +70,13 @@ pub fn Logbook.next(self, fish: Fish) -> Logbook {
 
 pub fn Logbook.learn(edit self, report: Report) {
   claim has_learned(@chart, old @chart, report)
+
+  // Feeling the other fish clears the marks. Otherwise only a newer ripple replaces the marked one.
+  claim if report.surroundings.other is none {
+    @ripple_to_mark() == (report.feelings.last() else (old self).ripple_to_mark())
+  } else {
+    @ripple_to_mark() is none
+  }
 
   @turns += 1
   @fish = report.fish
@@ -75,6 +97,13 @@ pub fn Logbook.prompt(self) -> Text {
 // Where the latest ripple may have begun, unless a sighting is as recent. This goes by the chart,
 // since the true pool would give away rock that the fish hasn't felt.
 fn Logbook.marks(self) -> List<Cell> {
+  claim every cell: Cell {
+    result.has(cell)
+      == (@ripple_to_mark() is some(felt) and may_have_begun_at(@chart.open_pool(), cell, felt))
+  }
+
+  claim every cell in result { @chart.terrain[cell] != :rock }
+
   (ripple_turn, feeling) = @ripples.last() else return []
   if @last_sighting is some((turn, _)) and turn >= ripple_turn { return [] }
   feeling.origins(@chart.open_pool())

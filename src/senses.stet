@@ -163,6 +163,8 @@ pub fn Chart.learn(edit self, report: Report) {
 
 // The pool as it would be if all that hasn't been felt were water.
 pub fn Chart.open_pool(self) -> Pool {
+  claim every cell: Cell { result.is_water[cell] == (@terrain[cell] != :rock) }
+
   var pool = Pool {}
   for cell, terrain in @terrain { pool.is_water[cell] = terrain != :rock }
   pool

@@ -116,6 +116,18 @@ proof fn path_reverses(pool: Pool, from: Cell, to: Cell, steps: Int) {
   }
 }
 
+pub proof fn paths_reverse(pool: Pool) {
+  claim every from: Cell {
+    every to: Cell {
+      every steps: Int {
+        if has_path(pool, from, to, steps) { has_path(pool, to, from, steps) }
+      }
+    }
+  } by {
+    path_reverses(pool, from, to, steps)
+  }
+}
+
 // If one flood reaches all the water, any two cells are joined by way of where it began.
 pub proof fn paths_meet(pool: Pool, hub: Cell, distances: Distances) {
   require are_shortest(distances, pool, hub)
