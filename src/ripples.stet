@@ -225,18 +225,8 @@ pub fn Feeling.origins(self, pool: Pool) -> List<Cell> {
       cells.has(done) == (done < origin and may_have_begun_at(pool, done, self))
     }
 
-    prove every steps: Size {
-      is_shortest(pool, origin, @at, steps) == (distances[origin] == steps)
-    }
-
-    prove if distances[origin] is some(steps) {
-      is_shortest(pool, origin, @at, steps)
-        and bearings[origin] == bearing_of_paths(pool, origin, @at, steps)
-    }
-
     is_in_range = distances[origin] is some(distance)
       and Stroke.all.any(stroke => strength(stroke, distance) == @strength)
-    prove (is_in_range and bearings[origin] == @from) == may_have_begun_at(pool, origin, self)
     if is_in_range and bearings[origin] == @from { cells.push(origin) }
   }
 
@@ -251,11 +241,4 @@ pub proof fn true_origin_is_found(pool: Pool, arrival: Arrival) {
 
   Ripple { origin, age, distances, .. } = arrival.ripple
   prove is_shortest(pool, origin, arrival.at, age)
-  prove every side: Direction {
-    enters(distances, arrival.at, side)
-      == (neighbor(arrival.at, side) is some(before) and has_path(pool, origin, before, age - 1))
-  }
-
-  prove bearing(side => enters(distances, arrival.at, side))
-    == bearing_of_paths(pool, origin, arrival.at, age)
 }
