@@ -28,6 +28,11 @@ A ripple starts where the stroke began, and spreads three cells a turn, going ar
 only the side that it comes from and its strength, so a soft stroke nearby feels just like a hard
 one farther off. Try a hard stroke and two glides: you'll be four cells from what your ripple says.
 
+Your picture has a `?` on each cell where the last ripple in your list may have begun, though the
+fish may have swum on since. The marks go by the rock that you've felt so far, and count the unknown
+as water. So they can move as you explore, and can miss the true cell if rock that you haven't felt
+was in the ripple's way. Feeling the other fish clears them, until a later turn brings a ripple.
+
 ## Matches
 With `--first-to N`, from 1 to 9, you play duels in one pool until a fish has won N of them. A draw
 scores for neither. Each duel starts in fresh places, but both fish keep their charts of water and
@@ -51,6 +56,11 @@ duels, and can replay any of them by typing its number.
   is only tested.
 - **You're given your own fish's report,** and your chart gains just what that report has. Drawing
   the chart and putting the report in words are only tested.
+- **The cells to mark are just those where your last ripple may have begun,** measured from where
+  you felt it, by the shortest paths round the rock on your chart. That rock is never among them.
+  There are none before a duel's first ripple, or if you've felt the other fish in that ripple's turn
+  or since. If your chart has all the rock, they include the cell where the ripple really began.
+  Drawing them is only tested, as are the strength and direction that a given path makes you feel.
 - **No fish is ever in rock,** or in the same cell as the other, and none moves more than a cell in
   a beat. A fish that tags wins, or draws if both do.
 - **No tail can be hidden.** Whichever cell a head blocks, the rest of the water is still connected.
@@ -85,7 +95,7 @@ These proofs are about calls that return. That the game never panics or hangs is
   has to tag a fish that stays in the best hiding place.
 - That in a later duel its map starts evenly spread over where you could be, and never gives a
   chance to rock that it knows.
-- All that's typed and printed. In random duels, your picture is compared with the true pool, and
-  the replay's paths and near misses with the true tracks. Until the duel, or the whole match, is
-  over, the program prints only the score, the verdicts and what comes from your own fish's starting
-  places and reports.
+- All that's typed and printed. In random duels, your picture is compared with the true pool, its
+  marks with a separate model, and the replay's paths and near misses with the true tracks. Until
+  the duel, or the whole match, is over, the program prints only the score, the verdicts and what
+  comes from your own fish's starting places and reports.
