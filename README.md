@@ -43,53 +43,52 @@ duels, and can replay any of them by typing its number.
 
 ## What's proved
 - **Ripples are on time, and go only through water.** A ripple starts where its stroke began, and
-  ages by three cells a turn unless a tag cuts the turn short. It's felt when its age equals the
-  shortest water path to the other fish's head, and one that's overdue is never left unfelt. Its
-  direction and strength are only tested.
+  spreads three cells a turn, unless a tag cuts the turn short. The other fish feels it just when it
+  has gone the length of the shortest water path to that fish's head.
 - **A still or gliding fish makes no ripples.** A stroke makes one, and none is lost or felt twice.
 - **The computer steers only by what it has felt.** It starts with its own place, some random
-  numbers and, in a match, its chart from the duel before. Its move, and all that it remembers,
-  follow from its earlier state and its own fish's report of the turn.
-- **Each fish feels just the water, rock and other fish that are within its move's range,** as the
-  table gives it, and nothing behind rock. It also feels a fish that it has touched, and a touch
-  only counts if one swam at the other, or both at the same cell of water. That each bump is noticed
-  is only tested.
-- **You're given your own fish's report,** and your chart gains just what that report has. Drawing
-  the chart and putting the report in words are only tested.
-- **The cells to mark are just those where your last ripple may have begun,** measured from where
-  you felt it, by the shortest paths round the rock on your chart. That rock is never among them.
-  There are none before a duel's first ripple, or if you've felt the other fish in that ripple's turn
-  or since. If your chart has all the rock, they include the cell where the ripple really began.
-  Drawing them is only tested, as are the strength and direction that a given path makes you feel.
-- **No fish is ever in rock,** or in the same cell as the other, and none moves more than a cell in
-  a beat. A fish that tags wins, or draws if both do.
-- **No tail can be hidden.** Whichever cell a head blocks, the rest of the water is still connected.
-  With nothing in the way, no two cells are more than 30 apart. The fish start in water, at rest and
-  at least 9 cells apart. This is checked for every cave, by drawing again until it holds. The proof
-  is that the checks are enough, and it's only tested that a cave is found.
-- **The replay is given the truth:** each turn as it was played, the computer's map, and the crests
-  of your ripples that it has yet to feel. Drawing them is only tested.
-- **The list of near misses** leaves none out, makes none up, and has each once, at its closest.
-  Marking and describing them is only tested.
+  numbers and, in a match, its chart from the duel before. After that, it's told only what its own
+  fish does and feels.
+- **As a turn ends, each fish feels just the water, rock and other fish in its move's range,** as the
+  table gives it, and nothing behind rock. So a fish can pass by unfelt in the middle of a turn. Two
+  fish also feel each other after a bump or a tag, and neither of those is ever made up.
+- **You're given what your own fish felt,** and your chart gains just that.
+- **The `?` cells are just those that fit your last ripple, going by your chart.** They're measured
+  from where you felt it, round the rock that you've felt, and are never on that rock. There are none
+  before a duel's first ripple, or if you've felt the other fish in that ripple's turn or since.
+  They can miss the cell where the ripple really began. They're sure to include it if your chart has
+  all the rock, and the ripple's direction and strength were reported rightly, which is only tested.
+- **No fish is ever in rock,** or in the same cell as the other, and none jumps a cell. A fish that
+  tags wins, or draws if both do.
+- **The pool has nowhere to hide a tail.** Whichever cell a head blocks, the rest of the water is
+  still connected. With no fish in the way, the swim between two cells of water is at most 30 cells.
+- **Each duel starts afresh,** with no ripples on their way. The fish are in water and at rest, with
+  their heads at least 9 apart, in columns plus rows. A match keeps its pool, and a later duel's
+  starting places depend only on that pool, the seed and the duel's number.
+- **The record for the replay is true.** It has each turn as it was played, the computer's map of
+  where you might be, and where your ripples that it had yet to feel had got to.
+- **Every near miss in the record is found,** once and at its closest, and none is made up. A near
+  miss is a turn in which a fish comes within 2 cells of the other's tail, by water, and doesn't tag.
 - **Each fish carries just its chart into the next duel.** In every turn, even that of a tag, a chart
-  gains just what its fish's report has. Between duels it loses nothing, and gains only the two cells
-  where the fish now lies. Your turn count, list of ripples and last sighting are cleared.
-- **A later duel starts afresh in the same pool,** with no ripples on their way. The fish are in
-  water, at rest and at least 9 apart, in places that follow from the pool, the seed and the duel's
-  number alone. It's only tested that such places are found.
+  gains just what its fish felt. Between duels it loses nothing, and gains only the two cells where
+  the fish now lies. Your turn count, list of ripples and last sighting are cleared.
 - **The score is the count of recorded duels that each fish has won,** and the match is won exactly
   when one count reaches N. It's over just then, or when you leave, and no duel is recorded after that.
 - **In a match, no replay is started until the match is over,** and no duel is played after one.
 
-The proofs about a match cover each of its steps. That the program takes those steps for each duel,
-recording it once and handing on your logbook and the right number, is only tested.
-
-These proofs are about calls that return. That the game never panics or hangs is only tested.
+These rules share three gaps, which are only tested:
+- **Joining the steps up.** Each step is proved, but not that the program passes every turn to your
+  chart, carries that chart into the next duel, numbers each duel rightly and scores it once, or gives
+  the right record to the replay and the search for near misses.
+- **What you see.** Drawing the chart, the marks and the replay isn't proved, nor is any of the text.
+- **That the game never crashes or hangs.** For example, pools and starting places are drawn at
+  random until they pass checks. It's proved that the checks are enough, but not that the search ends.
 
 ## What's only tested
-- A ripple's direction and strength. These are compared with a separate model, in random duels.
-- How far each move goes, and that a fish is stopped, or tags, whenever it should. These are compared
-  with a separate model, for each pair of moves at close quarters.
+- A ripple's direction and strength, and the order of the ripples in one turn, which decides the one
+  that's marked. These are compared with a separate model, in random duels.
+- How far each move goes, and that a fish hits rock, bumps or tags whenever it should. These are
+  compared with a separate model, for each pair of moves at close quarters.
 - That the same seed and moves give the same duel or match, and that a pool has 24 cells of rock.
 - That the computer's map doesn't rule out the truth, and that it hunts well. In random pools, it
   has to tag a fish that stays in the best hiding place.
