@@ -32,3 +32,36 @@ NOTES.md names each of these gaps, so they aren't bugs, but they can mislead a p
 3. **A fish can pass within your range unfelt,** since you feel around only as the turn ends. With
    `--seed 528` and `g ww g g`, the replay says "you came within 2 cells of its tail at E4, without
    feeling it", though the help says that a glide "feels 2 cells".
+
+## 2027-01-08, at b69b014
+**No bug found.** I looked mostly at what the last review left out: the computer's map and moves.
+
+### What I tried
+- 45,220 duels (961,498 turns) through a caller of my own, with charts carried between duels. Its
+  players swim to a hiding place and then lie still, push at rock, turn to and fro or ambush, or else
+  see the computer's next move and flee, shadow it or try to fool its map. The map always added up to
+  1, gave nothing to known rock, agreed with each sighting and never ruled out the true cell. Nothing
+  panicked, and every duel with a player that hid ended within 181 turns.
+- The pool and first starting places of all 1,000,000 seeds that the game picks from. Every search
+  ended, within 13 ms, with 24 cells of rock.
+- A duel of 20,000 turns in the built program, with its whole replay. It took 22 s and 54 MB, and no
+  line was wider than 79 columns.
+- 500 random matches, compared with a build from before the marks (193fcd6). Only the marks and the
+  help differ. In the same matches, typing words for letters, `help` or empty lines changed nothing in
+  play, and duel 1's replay was the same twice over, and the same as its seed's single duel.
+- A match played through pipes, answering each question only after it had been printed.
+
+### For the owner to decide
+Nothing in the spec or the notes rules these out, so I don't count them as bugs. The last review's
+three questions are still open too.
+1. **The computer sometimes passes up a sure win.** It had just felt the player's tail beside its
+   head, with its own tail out of reach, and didn't tag, in 87 of 8,030 such turns. With `--seed 394`,
+   `s s` and nine `w`, the replay's turn 10 has it at I7, 100% sure of me, with my tail at I6. In turn
+   11 it swims west. No note says that it may. Should it always take a sure tag?
+2. **Its map can put me on its own tail, where the replay hides the guess.** With `--seed 1001`,
+   `w w n` and six `ee`, it keeps still in turn 9 and gives 41% to I6, where its tail is, and 16% to
+   my true cell. Its `x` covers I6 in "Where it thought you were", so I read the 41% through my caller.
+   More than 20% was hidden like this in about 1 turn in 640.
+3. **Its map can be very sure and wrong,** as NOTES.md warns. With `--seed 32499`, `s s s n`, six of
+   `ss nn` and then `ss`, it "gave 0% to O9", which is really 3e-23, though I'd made a stroke in every
+   turn. Given a full chart, the least in 9,000 such duels was 3e-5. This only helps the player.
