@@ -429,3 +429,19 @@ test "neither the next duel's first picture nor a replay has marks" with scenari
     expect replay.count(" of 5. You: ") == 5 and not replay.contains("?")
   })
 }
+
+test "no mark is farther off than the ripple has had the time to come" with scenarios {
+  with_tool(() => {
+    expect marks_after("--seed 405", "ww g") == ("", "D7 E6 E7 E8 F5 F6 F7 F8 F9 G8 G9 H9")
+    expect output_of("--seed 405", "ww g").contains("soft 4-6 cells off, or hard 10-12 cells off")
+
+    // This is felt at M3 in turn 3. D3 and E2 are just 9 cells off, and C3 and D2 are 10.
+    expect marks_after("--seed 23", "n g w") == ("", "D3 E2 E3 F2 F3 G2")
+  })
+}
+
+test "the marks don't spread while one ripple stays marked" with scenarios {
+  with_tool(() => {
+    expect marks_after("--seed 405", each("x x x", "x x x x")) == ("", "C6 D6 E6")
+  })
+}
