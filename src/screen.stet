@@ -2,6 +2,7 @@
 import ./fish { Fish, Move, Obstacle, Stroke }
 import ./grid { Cell, cell_count, cell_name }
 import ./picture { beside, dark_tile, draw, rock_tile, water_tile }
+import ./pool { has_path }
 import ./ripples { Feeling, Strength, may_have_begun_at, strength }
 import ./senses { Chart, Report, Sighting, has_learned, is_carried_over }
 
@@ -103,6 +104,11 @@ fn Logbook.marks(self) -> List<Cell> {
   }
 
   claim every cell in result { @chart.terrain[cell] != :rock }
+
+  // No mark is farther off than a ripple could have come by the turn in which it was felt.
+  claim if @ripples.last() is some((turn, felt)) {
+    every cell in result { has_path(@chart.open_pool(), cell, felt.at, 3 * turn) }
+  }
 
   (ripple_turn, feeling) = @ripples.last() else return []
   if @last_sighting is some((turn, _)) and turn >= ripple_turn { return [] }

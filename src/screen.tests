@@ -69,28 +69,30 @@ fn model_water(pool: Pool, before: Fish, report: Report) -> (Int, Map<Int, Int>)
   (range, near)
 }
 
-fn may_have_begun(pool: Pool, origin: Int, ripple: Feeling) -> Bool {
+fn may_have_begun(pool: Pool, origin: Int, turn: Int, ripple: Feeling) -> Bool {
   if not pool.is_water[origin] { return false }
   distances = plain_distances(pool, origin)
   distances.get(ripple.at) is some(steps)
+    and steps <= 3 * turn
     and model_side(distances, ripple.at) == (ripple.from.dx, ripple.from.dy)
     and Stroke.all.any(stroke => model_strength(stroke, steps) == ripple.strength)
 }
 
-// `fish_tiles` has the cells where a fish is drawn, and `ripple` is the one that should be marked.
+// `fish_tiles` has the cells where a fish is drawn. `ripple` is the one that should be marked, with
+// the turn in which it was felt.
 fn check_picture(
   logbook: Logbook,
   pool: Pool,
   known: Set<Int>,
   fish_tiles: Map<Int, Text>,
-  ripple: Feeling?,
+  ripple: (Int, Feeling)?,
 ) {
   picture = logbook.picture()
   var charted = Pool {}
   for cell in known { charted.is_water[cell] = pool.is_water[cell] }
   for cell, is_water in pool.is_water {
     terrain = if not known.has(cell) { "░░" } else if is_water { "· " } else { "██" }
-    is_marked = ripple is some(felt) and may_have_begun(charted, cell, felt)
+    is_marked = ripple is some((turn, felt)) and may_have_begun(charted, cell, turn, felt)
     tile = if is_marked { "?{terrain.char_list()[1]}" } else { terrain }
     expect tile_in(picture, cell) == (fish_tiles.get(cell) else tile)
   }
@@ -102,10 +104,10 @@ fn own_tiles(fish: Fish) -> Map<Int, Text> {
 
 // Checks each picture of a random duel against `known`, the cells that the fish has felt.
 fn check_random_duel(cave: Cave, seed: Seed, edit logbook: Logbook, edit known: Set<Int>) {
-  var fish = cave.player, ripple: Feeling? = none
+  var fish = cave.player, ripple: (Int, Feeling)? = none
   known.extend([Int(fish.head), fish.tail()])
   check_picture(logbook, cave.pool, known, own_tiles(fish), ripple)
-  for turn in random_turns(cave, seed, 30) {
+  for index, turn in random_turns(cave, seed, 30) {
     (range, near) = model_water(cave.pool, fish, turn.player)
     fish = turn.player.fish
     known.extend(near.keys())
@@ -118,7 +120,7 @@ fn check_random_duel(cave: Cave, seed: Seed, edit logbook: Logbook, edit known: 
     has_touched = [turn.player, turn.computer].any(side => side.obstacle is some(:head | :tail))
     is_felt = has_touched or near.has(other.head) or near.has(other.tail())
     var fish_tiles = own_tiles(fish)
-    ripple = turn.player.feelings.last() else ripple
+    if turn.player.feelings.last() is some(felt) { ripple = (index + 1, felt) }
     if is_felt {
       (fish_tiles[other.head], fish_tiles[other.tail()]) = ("X ", "x ")
       ripple = none
