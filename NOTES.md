@@ -20,6 +20,7 @@
 10. The score is always the count of duels that each fish has won, and the match is won exactly when
     one count reaches the number after `--first-to`.
 11. The `?` marks always belong to the last ripple in my list, and are measured from where I felt it.
+    None is farther off than that ripple could have come.
 12. Marks change nothing in play: the same seed and moves give the same duel or match as without them.
 
 ## Other rules
@@ -47,8 +48,9 @@
 - A ripple is violent, strong, clear, weak or faint. Within 3 cells, a hard stroke's is violent and a
   soft one's is clear. Each 3 cells more take off a grade, down to faint. It never dies out.
 - A cell is marked if a soft or a hard stroke there would be felt with my last ripple's strength and
-  direction. That goes by my chart as it is now, so rock that I feel later can move the marks. It
-  doesn't ask whether the other fish could have been there, or the ripple had the time to arrive.
+  direction, and it's within 3 × T cells by water, where T is that ripple's turn in my list. That
+  goes by my chart as it is now, so rock that I feel later can move the marks. It doesn't ask whether
+  the other fish could have been there.
 - A mark is a `?` in place of a cell's first character. Rock that I've felt isn't marked, and my `@`
   and `o` cover a mark.
 - Nothing is marked before a duel's first ripple, or if I've felt the other fish in the last

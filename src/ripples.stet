@@ -198,10 +198,11 @@ pub fn bearings_at(pool: Pool, listener: Cell, distances: Distances) -> List<Bea
 }
 
 // A soft or a hard stroke at `origin` sends a ripple whose shortest water paths reach the cell
-// where this one was felt, with its strength and from its side.
-pub spec fn may_have_begun_at(pool: Pool, origin: Cell, felt: Feeling) -> Bool {
+// where this one was felt, with its strength and from its side, in no more than `farthest` steps.
+pub spec fn may_have_begun_at(pool: Pool, origin: Cell, felt: Feeling, farthest: Int) -> Bool {
   any steps: Size {
     is_shortest(pool, origin, felt.at, steps)
+      and steps <= farthest
       and (strength(:soft, steps) == felt.strength or strength(:hard, steps) == felt.strength)
       and bearing_of_paths(pool, origin, felt.at, steps) == felt.from
   }
@@ -211,9 +212,12 @@ spec fn bearing_of_paths(pool: Pool, from: Cell, to: Cell, steps: Int) -> Bearin
   bearing(side => neighbor(to, side) is some(before) and has_path(pool, from, before, steps - 1))
 }
 
-// The cells from which a soft or a hard stroke would be felt like this, in this pool.
-pub fn Feeling.origins(self, pool: Pool) -> List<Cell> {
-  claim every cell: Cell { result.has(cell) == may_have_begun_at(pool, cell, self) }
+// The cells, up to `farthest` off by water, from which a soft or a hard stroke would be felt like
+// this, in this pool.
+pub fn Feeling.origins(self, pool: Pool, farthest: Int) -> List<Cell> {
+  claim every cell: Cell {
+    result.has(cell) == may_have_begun_at(pool, cell, self, farthest)
+  }
 
   // Paths are as long either way, so there's no need to flood the pool from each origin.
   proof paths_reverse(pool)
@@ -222,10 +226,11 @@ pub fn Feeling.origins(self, pool: Pool) -> List<Cell> {
   var cells = List<Cell>()
   for origin in 0..cell_count {
     invariant every done: Cell {
-      cells.has(done) == (done < origin and may_have_begun_at(pool, done, self))
+      cells.has(done) == (done < origin and may_have_begun_at(pool, done, self, farthest))
     }
 
     is_in_range = distances[origin] is some(distance)
+      and distance <= farthest
       and Stroke.all.any(stroke => strength(stroke, distance) == @strength)
     if is_in_range and bearings[origin] == @from { cells.push(origin) }
   }
@@ -234,10 +239,12 @@ pub fn Feeling.origins(self, pool: Pool) -> List<Cell> {
 }
 
 // In the pool that a ripple really crossed, the cell where it began is never ruled out.
-pub proof fn true_origin_is_found(pool: Pool, arrival: Arrival) {
+pub proof fn true_origin_is_found(pool: Pool, arrival: Arrival, farthest: Int) {
   require are_shortest(arrival.ripple.distances, pool, arrival.ripple.origin)
-  require arrival.ripple.is_at(arrival.at)
-  claim if arrival.feeling() returns felt { may_have_begun_at(pool, arrival.ripple.origin, felt) }
+  require arrival.ripple.is_at(arrival.at), arrival.ripple.age <= farthest
+  claim if arrival.feeling() returns felt {
+    may_have_begun_at(pool, arrival.ripple.origin, felt, farthest)
+  }
 
   Ripple { origin, age, distances, .. } = arrival.ripple
   prove is_shortest(pool, origin, arrival.at, age)

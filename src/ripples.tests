@@ -48,7 +48,7 @@ test "a fish that swims at a ripple can't slip through it" {
 
 fn origins_of(rocks: Str, listener: Str, from: Bearing, felt: Strength) -> Text {
   feeling = Feeling { at: at(listener), from, strength: felt }
-  feeling.origins(pool_with_rocks(rocks)).map(cell_name).join(" ")
+  feeling.origins(pool_with_rocks(rocks), cell_count).map(cell_name).join(" ")
 }
 
 test origins_of {
@@ -76,7 +76,7 @@ test "a ripple's origins are just the cells from which a real one is felt that w
   for from in Bearing.all {
     for felt in Strength.all {
       feeling = Feeling { at: listener, from, strength: felt }
-      expect feeling.origins(cave.pool) == (sources.get((from, felt)) else [])
+      expect feeling.origins(cave.pool, cell_count) == (sources.get((from, felt)) else [])
     }
   }
 }

@@ -3,7 +3,7 @@ import ./fish { Fish, Move, Obstacle, Stroke }
 import ./grid { Cell, cell_count, cell_name }
 import ./picture { beside, dark_tile, draw, rock_tile, water_tile }
 import ./pool { has_path }
-import ./ripples { Feeling, Strength, may_have_begun_at, strength }
+import ./ripples { Feeling, Strength, beats_per_turn, may_have_begun_at, strength }
 import ./senses { Chart, Report, Sighting, has_learned, is_carried_over }
 
 const ripples_listed = 5
@@ -45,17 +45,17 @@ pub type Logbook {
   claim if @ripples.last() is some((turn, _)) { turn <= @turns }
   claim if @last_sighting is some((turn, _)) { turn <= @turns }
 
-// The last ripple in the list, if it's from a later turn than any sighting.
-spec fn Logbook.ripple_to_mark(self) -> Feeling? {
+// The last ripple in the list and its turn, if that's later than any sighting's.
+spec fn Logbook.ripple_to_mark(self) -> (Size, Feeling)? {
   match (@ripples.last(), @last_sighting) {
-    (some((_, felt)), none) => felt
-    (some((turn, felt)), some((sighting_turn, _))) if turn > sighting_turn => felt
+    (some(ripple), none) => ripple
+    (some((turn, felt)), some((sighting_turn, _))) if turn > sighting_turn => (turn, felt)
     else => none
   }
 }
 
 pub fn Logbook.new(fish: Fish) -> Logbook {
-  claim result.ripple_to_mark() is none
+  claim result.turns == 0 and result.ripple_to_mark() is none
 
   Logbook { chart: Chart(fish), fish }
 }
@@ -71,12 +71,15 @@ pub fn Logbook.next(self, fish: Fish) -> Logbook {
 
 pub fn Logbook.learn(edit self, report: Report) {
   claim has_learned(@chart, old @chart, report)
+  claim @turns == old @turns + 1
 
   // Feeling the other fish clears the marks. Otherwise only a newer ripple replaces the marked one.
-  claim if report.surroundings.other is none {
-    @ripple_to_mark() == (report.feelings.last() else (old self).ripple_to_mark())
-  } else {
+  claim if report.surroundings.other is not none {
     @ripple_to_mark() is none
+  } else if report.feelings.last() is some(felt) {
+    @ripple_to_mark() == (@turns, felt)
+  } else {
+    @ripple_to_mark() == (old self).ripple_to_mark()
   }
 
   @turns += 1
@@ -100,7 +103,8 @@ pub fn Logbook.prompt(self) -> Text {
 fn Logbook.marks(self) -> List<Cell> {
   claim every cell: Cell {
     result.has(cell)
-      == (@ripple_to_mark() is some(felt) and may_have_begun_at(@chart.open_pool(), cell, felt))
+      == (@ripple_to_mark() is some((turn, felt))
+        and may_have_begun_at(@chart.open_pool(), cell, felt, 3 * turn))
   }
 
   claim every cell in result { @chart.terrain[cell] != :rock }
@@ -112,7 +116,7 @@ fn Logbook.marks(self) -> List<Cell> {
 
   (ripple_turn, feeling) = @ripples.last() else return []
   if @last_sighting is some((turn, _)) and turn >= ripple_turn { return [] }
-  feeling.origins(@chart.open_pool())
+  feeling.origins(@chart.open_pool(), farthest: beats_per_turn * ripple_turn)
 }
 
 fn Logbook.tile(self, cell: Cell, is_marked: Bool) -> Text {

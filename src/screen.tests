@@ -248,3 +248,25 @@ test "the help says what a mark means, within 80 columns" {
   expect help.contains("may have swum on since")
   expect help.lines().all(line => line.char_count() <= 80)
 }
+
+test "with all the rock on the chart, the cell where a ripple began is always marked" (seed: Seed) {
+  set_time_limit(120s)
+  cave = Cave(seed)
+  rock = List.filled_by(cell_count, cell => Cell(cell)).filter(cell => not cave.pool.is_water[cell])
+  var logbook = Logbook(cave.player)
+  logbook.chart.learn(Report {
+    ..still_report([]),
+    surroundings: Surroundings { water: [], rock, other: none },
+  })
+
+  // Strokes are felt in the order that they were made.
+  var head = cave.computer.head, origins = List<Cell>()
+  for turn in random_turns(cave, seed, 12) {
+    if turn.computer.move is :stroke(_, _) { origins.push(head) }
+    head = turn.computer.fish.head
+    logbook.learn(turn.player)
+    if not turn.player.feelings.is_empty() and turn.player.surroundings.other is none {
+      expect logbook.marks().has(origins[logbook.ripples.size - 1])
+    }
+  }
+}
