@@ -445,3 +445,25 @@ test "the marks don't spread while one ripple stays marked" with scenarios {
     expect marks_after("--seed 405", each("x x x", "x x x x")) == ("", "C6 D6 E6")
   })
 }
+
+const no_fit = "No cell fits the last ripple. Rock that you haven't felt was in its way."
+
+test "a line before the question says when no cell fits the last ripple" with scenarios {
+  with_tool(() => {
+    output = output_of("--seed 1166", "g ww ee ww")
+    expect marks_after("--seed 1166", "g ww ee ww") == ("", "")
+    expect output.count(no_fit) == 1 and output.contains("┘\n{no_fit}\nTurn 5. Your move?")
+
+    expect marks_after("--seed 1166", "g ww ee ww x") == ("L7", "L8 L9")
+    expect not last_picture("--seed 1166", "g ww ee ww x").contains(no_fit)
+  })
+}
+
+test "the help warns that every mark may be wrong, since the picture can't tell" with scenarios {
+  with_tool(() => {
+    // This ripple began at M7.
+    expect marks_after("--seed 882", "ee e") == ("", "L6 L7 L8")
+    expect not output_of("--seed 882", "ee e").contains(no_fit)
+    expect screen.help.contains("Rock that you haven't felt can make every mark wrong.")
+  })
+}
