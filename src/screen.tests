@@ -90,12 +90,19 @@ fn check_picture(
   picture = logbook.picture()
   var charted = Pool {}
   for cell in known { charted.is_water[cell] = pool.is_water[cell] }
+  var has_a_mark = false
   for cell, is_water in pool.is_water {
     terrain = if not known.has(cell) { "░░" } else if is_water { "· " } else { "██" }
     is_marked = ripple is some((turn, felt)) and may_have_begun(charted, cell, turn, felt)
     tile = if is_marked { "?{terrain.char_list()[1]}" } else { terrain }
     expect tile_in(picture, cell) == (fish_tiles.get(cell) else tile)
+    if is_marked { has_a_mark = true }
   }
+
+  // A ripple to mark always gets either a mark, which a fish may cover, or a line that says why
+  // not.
+  warning = "No cell fits the last ripple. Rock that you haven't felt was in its way."
+  expect picture[12..].join("\n") == if ripple is none or has_a_mark { "" } else { warning }
 }
 
 fn own_tiles(fish: Fish) -> Map<Int, Text> {
@@ -225,6 +232,24 @@ test "a sighting in a ripple's turn, or since, clears the marks until a later tu
     logbook.learn(report)
     expect marked_cells(logbook) == marked
   }
+}
+
+// Random duels seldom have a ripple that no cell fits, so this tries each kind, near a corner. Some
+// of those at C2 fit only the cells where the fish lies.
+test "any ripple gets marks or a warning, until the other fish is felt" {
+  set_time_limit(120s)
+  felt = Feeling { at: at(each("B2", "C2")), from: each(Bearing.all), strength: each(Strength.all) }
+  turn = each(1, 3)
+  var logbook = Logbook(player), known = Set.of(own_tiles(player).keys()), tiles = own_tiles(player)
+  for _ in 1..turn { logbook.learn(still_report([])) }
+  for report in [still_report([felt]), still_report([])] {
+    logbook.learn(report)
+    check_picture(logbook, Pool {}, known, tiles, (turn, felt))
+  }
+
+  logbook.learn(still_report([], Sighting { head: at("B3"), tail: at("B4") }))
+  (tiles[at("B3")], tiles[at("B4")]) = ("X ", "x ")
+  check_picture(logbook, Pool {}, known, tiles, none)
 }
 
 test "rock moves the marks only once it's been felt" {
