@@ -1,10 +1,7 @@
 # Notes
 
 ## Open questions
-- Should the `?` marks allow for rock that I haven't felt? The ticket says "going round rock as
-  ripples do", and its cases fit both my chart and the true pool. The true pool would give unfelt
-  rock away, against rule 5, so the marks count unknown cells as water. So a mark may lie on unfelt
-  rock, and if such rock bent or delayed the ripple, the cell where it really began may have none.
+None.
 
 ## Rules that must always hold
 1. A ripple arrives after exactly the time that its shortest water path requires.
@@ -20,7 +17,8 @@
 10. The score is always the count of duels that each fish has won, and the match is won exactly when
     one count reaches the number after `--first-to`.
 11. The `?` marks always belong to the last ripple in my list, and are measured from where I felt it.
-    None is farther off than that ripple could have come.
+    None is farther off than that ripple could have come. Neither they nor the line that says that
+    no cell fits tell me anything that my fish hasn't felt.
 12. Marks change nothing in play: the same seed and moves give the same duel or match as without them.
 
 ## Other rules
@@ -52,7 +50,9 @@
   goes by my chart as it is now, so rock that I feel later can move the marks. It doesn't ask whether
   the other fish could have been there.
 - A mark is a `?` in place of a cell's first character. Rock that I've felt isn't marked, and my `@`
-  and `o` cover a mark.
+  and `o` cover a mark. Unknown cells count as water, so a mark may lie on rock that I haven't felt.
+- The line that says that no cell fits is printed under each picture for as long as that's so. Like
+  the picture, it isn't repeated after `help` or a line that isn't a move.
 - Nothing is marked before a duel's first ripple, or if I've felt the other fish in the last
   ripple's turn or since.
 - A near miss is a turn in which a head is within 2 cells of water of the other's tail after some

@@ -29,9 +29,14 @@ only the side that it comes from and its strength, so a soft stroke nearby feels
 one farther off. Try a hard stroke and two glides: you'll be four cells from what your ripple says.
 
 Your picture has a `?` on each cell where the last ripple in your list may have begun, though the
-fish may have swum on since. The marks go by the rock that you've felt so far, and count the unknown
-as water. So they can move as you explore, and can miss the true cell if rock that you haven't felt
-was in the ripple's way. Feeling the other fish clears them, until a later turn brings a ripple.
+fish may have swum on since. For a ripple that you felt in a duel's turn T, no mark is more than
+3 × T cells off by water. Feeling the other fish clears the marks, until a later turn brings a ripple.
+
+The marks go by the rock that you've felt so far, and count the unknown as water. So they can move
+as you explore, and rock that you haven't felt can make every mark wrong. If it leaves no cell that
+fits, even under your `@` or `o`, this line comes between the picture and the question:
+
+    No cell fits the last ripple. Rock that you haven't felt was in its way.
 
 ## Matches
 With `--first-to N`, from 1 to 9, you play duels in one pool until a fish has won N of them. A draw

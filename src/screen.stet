@@ -28,11 +28,14 @@ pub const help = """
 
   A ? marks each cell where the latest ripple may have begun, going by the rock
   that you've felt. The other fish may have swum on since.
+  Rock that you haven't felt can make every mark wrong.
 
   Words work too, as in "hard north". There are also "help" and "quit".
   Start with --first-to N, from 1 to 9, for a match in one pool. A tag scores a
   point, both fish keep their charts between duels, and replays come at the end.
   """
+
+const no_fit_warning = "No cell fits the last ripple. Rock that you haven't felt was in its way."
 
 // All that the player's fish has felt.
 pub type Logbook {
@@ -91,31 +94,37 @@ pub fn Logbook.learn(edit self, report: Report) {
 
 pub fn Logbook.picture(self) -> List<Text> {
   marks = @marks()
-  beside(draw(cell => @tile(cell, is_marked: marks.has(cell))), @panel())
+  var lines = beside(draw(cell => @tile(cell, is_marked: marks?.has(cell) else false)), @panel())
+  if marks is some([]) { lines.push(no_fit_warning) }
+  lines
 }
 
 pub fn Logbook.prompt(self) -> Text {
   "Turn {@turns + 1}. Your move? (n e s w, nn ee ss ww, g, x, help)"
 }
 
-// Where the latest ripple may have begun, unless a sighting is as recent. This goes by the chart,
-// since the true pool would give away rock that the fish hasn't felt.
-fn Logbook.marks(self) -> List<Cell> {
-  claim every cell: Cell {
-    result.has(cell)
-      == (@ripple_to_mark() is some((turn, felt))
-        and may_have_begun_at(@chart.open_pool(), cell, felt, 3 * turn))
+// Where the latest ripple may have begun, or none if there's no ripple since the last sighting.
+// This goes by the chart, since the true pool would give away rock that the fish hasn't felt. So
+// the list can be empty.
+fn Logbook.marks(self) -> List<Cell>? {
+  claim (result is none) == (@ripple_to_mark() is none)
+  claim if result is some(cells) and @ripple_to_mark() is some((turn, felt)) {
+    every cell: Cell {
+      cells.has(cell) == may_have_begun_at(@chart.open_pool(), cell, felt, 3 * turn)
+    }
   }
 
-  claim every cell in result { @chart.terrain[cell] != :rock }
+  claim if result is some(cells) {
+    every cell in cells { @chart.terrain[cell] != :rock }
+  }
 
   // No mark is farther off than a ripple could have come by the turn in which it was felt.
-  claim if @ripples.last() is some((turn, felt)) {
-    every cell in result { has_path(@chart.open_pool(), cell, felt.at, 3 * turn) }
+  claim if result is some(cells) and @ripples.last() is some((turn, felt)) {
+    every cell in cells { has_path(@chart.open_pool(), cell, felt.at, 3 * turn) }
   }
 
-  (ripple_turn, feeling) = @ripples.last() else return []
-  if @last_sighting is some((turn, _)) and turn >= ripple_turn { return [] }
+  (ripple_turn, feeling) = try @ripples.last()
+  if @last_sighting is some((turn, _)) and turn >= ripple_turn { return none }
   feeling.origins(@chart.open_pool(), farthest: beats_per_turn * ripple_turn)
 }
 

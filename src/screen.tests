@@ -215,7 +215,7 @@ test "the help doesn't promise that a ripple from the north began to the north" 
   expect help.lines().all(line => not line.contains("straight up") or line.contains("open water"))
 }
 
-fn marked_cells(logbook: Logbook) -> Text { logbook.marks().map(cell_name).join(" ") }
+fn marked_cells(logbook: Logbook) -> Text { (logbook.marks() else []).map(cell_name).join(" ") }
 
 test "a sighting in a ripple's turn, or since, clears the marks until a later turn's ripple" {
   ripple = Feeling { at: at("B2"), from: :east, strength: :strong }
@@ -291,7 +291,7 @@ test "with all the rock on the chart, the cell where a ripple began is always ma
     head = turn.computer.fish.head
     logbook.learn(turn.player)
     if not turn.player.feelings.is_empty() and turn.player.surroundings.other is none {
-      expect logbook.marks().has(origins[logbook.ripples.size - 1])
+      expect logbook.marks() is some(cells) and cells.has(origins[logbook.ripples.size - 1])
     }
   }
 }
