@@ -467,3 +467,22 @@ test "the help warns that every mark may be wrong, since the picture can't tell"
     expect screen.help.contains("Rock that you haven't felt can make every mark wrong.")
   })
 }
+
+// The lines that begin the replay's frames, once the player has typed these words.
+fn replayed_turns(options: Str, words: Str) -> List<Text> {
+  lines = output_of(options, "{words} all").lines().map(line => "{line}")
+  lines.filter(line => line.contains(". You: "))
+}
+
+test "the computer takes a sure tag" with scenarios {
+  with_tool(() => {
+    words = "s s w w w w w w w w w"
+    expect output_of("--seed 394", words).contains("The other fish wins.")
+
+    moves = replayed_turns("--seed 394", words).map(line => after(line, "It: "))
+    expect moves[..10].join(" ")
+      == "soft east. soft north. hard east. hard east. hard east. "
+        + "soft east. soft east. hard south. soft north. hard north."
+    expect moves.size == 11 and moves[10].ends_with(" north.")
+  })
+}
