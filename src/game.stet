@@ -3,7 +3,7 @@ import random
 import ./cave { Cave, Seed, is_a_fair_start }
 import ./duel { Duel, Ending, Turn }
 import ./fish { Move }
-import ./grid { Cell }
+import ./grid { Cell, open_distance }
 import ./hunter { Hunter }
 import ./senses { Report, has_learned, is_carried_over }
 
@@ -57,6 +57,15 @@ pub fn Game.next(self, seed: Seed, number: Size) -> Game uses nothing {
 
 pub fn Game.ending(self) -> Ending? { @history.last()?.turn.ending }
 
+// The computer felt the player in the last turn, the player's tail is beside its head, and its tail
+// isn't beside the player's head.
+spec fn Game.has_a_sure_tag(self) -> Bool {
+  (player, computer) = (@duel.player.fish, @duel.computer.fish)
+  @history.last()?.turn.computer.surroundings.other is not none
+    and open_distance(computer.head, player.tail()) == 1
+    and open_distance(player.head, computer.tail()) != 1
+}
+
 // Returns what the player's fish felt.
 pub fn Game.play(edit self, move: Move) -> Report uses nothing {
   require @ending() is none
@@ -83,6 +92,9 @@ pub fn Game.play(edit self, move: Move) -> Report uses nothing {
   // Its chart gains just what it felt, even in the turn of a tag.
   claim @history.last() is some(played)
     and has_learned(@hunter.belief.chart, old @hunter.belief.chart, played.turn.computer)
+
+  // The computer never passes up a sure tag, whatever move the player makes.
+  claim if (old self).has_a_sure_tag() { @ending() == :computer_tags }
 
   turn = @duel.play(move, @hunter.choose())
   @hunter.learn(turn.computer)

@@ -1,6 +1,8 @@
 import ./cave { Cave, min_starting_distance, resting_places }
 import ./duel { Duel, Ending }
+import ./fish { Momentum }
 import ./helpers { at, plain_distances, pool_with_rocks }
+import ./senses { Sighting, Surroundings }
 
 // How a duel ends within this many turns, if the player's moves come from `pick`.
 fn hunt(cave: Cave, seed: Int, turns: Int, pick: fn() -> Move) -> Ending? {
@@ -21,6 +23,41 @@ test "it tags a tail that it has just felt" {
   var hunter = Hunter(computer, random.new(each(1..=5)))
   hunter.learn(duel.play(:still, :stroke(:soft, :east)).computer)
   expect duel.play(:still, hunter.choose()).ending == :computer_tags
+}
+
+// Its track decides how much chance there is in its choice, and its plan which moves it weighs.
+test "it never passes up a sure tag, whatever its track and its plan" (
+  seed: u32,
+  momentum: Momentum,
+) {
+  set_time_limit(120s)
+  var rng = random.new(seed)
+  places = resting_places(Pool {})
+  computer = Fish { ..places[rng.below(places.size)], momentum }
+  for player in places {
+    is_sure = player.is_clear_of(computer)
+      and open_distance(computer.head, player.tail()) == 1
+      and open_distance(player.head, computer.tail()) > 1
+    if not is_sure { continue }
+
+    var hunter = Hunter(computer, random.new(rng.below(1000)))
+    hunter.track = List.filled(rng.below(track_length), computer.head)
+    hunter.plan = :weigh_the_odds(rng.below(patience))
+    surroundings = Surroundings { water: [], rock: [], other: Sighting.of_fish(player) }
+    hunter.learn(Report {
+      move: :still,
+      fish: computer,
+      obstacle: none,
+      feelings: [],
+      surroundings,
+    })
+
+    move = hunter.choose()
+    for reply in all_moves {
+      var duel = Duel(Cave { pool: Pool {}, player, computer })
+      expect duel.play(reply, move).ending == :computer_tags
+    }
+  }
 }
 
 // An earlier computer pushed at the fish's head here for ever. It may take a while, since the
