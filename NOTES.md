@@ -20,6 +20,8 @@ None.
     None is farther off than that ripple could have come. Neither they nor the line that says that
     no cell fits tell me anything that my fish hasn't felt.
 12. Marks change nothing in play: the same seed and moves give the same duel or match as without them.
+13. The computer never passes up a sure tag. If it has felt me in the turn just ended, my tail is
+    beside its head, and its tail isn't beside my head, it tags me in the next turn.
 
 ## Other rules
 - The pool is 15 cells by 9, with 24 of rock. No two cells are more than 30 apart by water. Its

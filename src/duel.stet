@@ -91,6 +91,11 @@ pub fn Duel.play(edit self, player_move: Move, computer_move: Move) -> Turn {
   claim (result.ending is some(:player_tags | :both_tag)) == (result.player.obstacle == :tail)
   claim (result.ending is some(:computer_tags | :both_tag)) == (result.computer.obstacle == :tail)
 
+  // If either fish starts its move by swimming at the other's tail, just those that do so tag.
+  claim if ending_at_once(old @positions(), player_move, computer_move) is some(at_once) {
+    result.ending == at_once
+  }
+
   // The beats lead from where the fish were to where they are, a cell at a time and through water.
   claim is_a_swim(@pool, old @positions(), result.beats) and result.beats.last() == @positions()
   claim result.beats.size == 3 or (result.beats.size < 3 and result.ending is not none)
@@ -118,6 +123,9 @@ pub fn Duel.play(edit self, player_move: Move, computer_move: Move) -> Turn {
     invariant player.track == [@player.fish.head] + beats.map(beat => beat.player.head)
     invariant computer.track == [@computer.fish.head] + beats.map(beat => beat.computer.head)
     invariant ending == ending_of(player.swimmer.has_tagged(), computer.swimmer.has_tagged())
+    invariant if ending_at_once(@positions(), player_move, computer_move) is some(at_once) {
+      beats.is_empty() or ending == at_once
+    }
 
     proof one_more_beat(@pool, starts, (player.swimmer, computer.swimmer), beats.size)
     (one, other) = swim_beat(@pool, player.swimmer, computer.swimmer)

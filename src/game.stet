@@ -5,7 +5,7 @@ import ./duel { Duel, Ending, Turn }
 import ./fish { Move }
 import ./grid { Cell, open_distance }
 import ./hunter { Hunter }
-import ./senses { Report, has_learned, is_carried_over }
+import ./senses { Report, Sighting, has_learned, is_carried_over }
 
 // How things stood after a turn: the computer's probability map of the player's head, and where
 // the player's ripples had got to.
@@ -17,6 +17,11 @@ pub type Game {
   duel: Duel,
   hunter: Hunter,
 }
+  // The computer knows where its fish is, and where the player is if it has just felt that fish.
+  claim @hunter.fish == @duel.computer.fish
+  claim if @history.last()?.turn.computer.surroundings.other is not none {
+    @hunter.sighting == Sighting.of_fish(@duel.player.fish)
+  }
 
 pub fn Game.new(seed: Seed) -> Game uses nothing {
   // The duel is in the seed's cave, of which the computer is told only its own place.

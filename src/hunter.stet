@@ -3,9 +3,9 @@
 import random
 import ./belief { Belief, Guess, could_be }
 import ./fish { Fish, Move, Swimmer, all_moves, swim_beat }
-import ./grid { Cell, open_distance }
+import ./grid { Cell, Direction, neighbor, open_distance }
 import ./pool { Pool }
-import ./senses { Chart, Report, blank_chart, reach }
+import ./senses { Chart, Report, Sighting, blank_chart, has_learned, reach }
 
 // What the computer cares about, on a scale where a sure tag is worth 1.
 const worth_of_closeness = 0.4
@@ -45,10 +45,12 @@ const patience = 6
 
 type Plan = weigh_the_odds(turns: Size) | go_for(prey: Fish)
 
-// `track` has the cells where its head ended the last few turns.
+// `sighting` is where it felt the other fish in the last turn, if it did. `track` has the cells
+// where its head ended the last few turns.
 pub type Hunter {
   pub readonly belief: Belief,
-  fish: Fish,
+  pub readonly fish: Fish,
+  pub readonly sighting: Sighting? = none,
   track: List<Cell>,
   plan: Plan = :weigh_the_odds(0),
   rng: random.Rng,
@@ -59,7 +61,11 @@ pub fn Hunter.new(fish: Fish, take rng: random.Rng, known: Chart = blank_chart) 
 }
 
 pub fn Hunter.learn(edit self, report: Report) {
+  claim @fish == report.fish and @sighting == report.surroundings.other
+  claim has_learned(@belief.chart, old @belief.chart, report)
+
   @fish = report.fish
+  @sighting = report.surroundings.other
   @belief.learn(report)
   @track.push(report.fish.head)
   if @track.size > track_length { @track.remove(0) }
@@ -87,6 +93,27 @@ fn Hunter.plan_after(self, report: Report) -> Plan {
 fn Hunter.revisits(self) -> Int { @track.size - Set.of(@track).size }
 
 pub fn Hunter.choose(edit self) -> Move {
+  // It swims at a tail that it has just felt beside its head, if its own tail is out of reach.
+  claim if @sighting is some(prey)
+      and open_distance(@fish.head, prey.tail) == 1
+      and open_distance(prey.head, @fish.tail()) != 1 {
+    @fish.begin(result).target() == prey.tail
+  }
+
+  // Chance and plans can outweigh a tag's score, so a sure tag overrules a move that misses it.
+  move = @best_scoring_move()
+  way = @way_to_a_sure_tag() else return move
+  if @fish.begin(move).target() == neighbor(@fish.head, way) { move } else { :stroke(:soft, way) }
+}
+
+// A tag in a turn's first beat can't be dodged, and only a head beside our tail can match it.
+fn Hunter.way_to_a_sure_tag(self) -> Direction? {
+  prey = try @sighting
+  if open_distance(prey.head, @fish.tail()) == 1 { return none }
+  Direction.all.first_where(way => neighbor(@fish.head, way) == prey.tail)
+}
+
+fn Hunter.best_scoring_move(edit self) -> Move {
   pool = @belief.chart.open_pool()
   guesses = @belief.guesses()
   certainty = guesses.filter(guess => guess.chance >= firm_chance).sum(guess => guess.chance)

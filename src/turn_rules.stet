@@ -19,6 +19,14 @@ spec fn is_a_beat(pool: Pool, before: Positions, after: Positions) -> Bool {
     and after.player.is_clear_of(after.computer)
 }
 
+// How a duel ends in a turn's first beat, if it does.
+spec fn ending_at_once(start: Positions, player_move: Move, computer_move: Move) -> Ending? {
+  ending_of(
+    start.player.begin(player_move).target() == start.computer.tail(),
+    start.computer.begin(computer_move).target() == start.player.tail(),
+  )
+}
+
 spec fn ripples_made(move: Move) -> Int {
   if move is :stroke(_, _) { 1 } else { 0 }
 }
