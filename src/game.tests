@@ -158,3 +158,11 @@ test "a chart from earlier duels doesn't make the computer stall" (seed: u32, ro
     game = game.next(seed, number)
   }
 }
+
+test "after keeping still, the computer's map has nothing where its own fish lies" {
+  (west, east) = (Move.stroke(:soft, :west), Move.stroke(:hard, :east))
+  last = played(Game(1001), [west, west, :stroke(:soft, :north)] + List.filled(6, east)).history[8]
+  Report { move, fish, .. } = last.turn.computer
+  expect move == :still and fish.head == at("I7") and fish.tail() == at("I6")
+  expect last.map[at("I6")] == 0.0 and last.map[at("I7")] == 0.0
+}

@@ -4,7 +4,7 @@ import server/scenarios { becomes_true, run_command, start_command }
 import ./cave { Cave }
 import ./fish { all_moves }
 import ./grid { cell_name }
-import ./helpers { tile_in }
+import ./helpers { at, tile_in }
 import ./hunter { Hunter }
 
 fn with_tool(scene: fn()) { scenarios.run(main, autostart: false, scene) }
@@ -484,5 +484,15 @@ test "the computer takes a sure tag" with scenarios {
       == "soft east. soft north. hard east. hard east. hard east. "
         + "soft east. soft east. hard south. soft north. hard north."
     expect moves.size == 11 and moves[10].ends_with(" north.")
+  })
+}
+
+test "the computer's map hides no guess under its own tail" with scenarios {
+  with_tool(() => {
+    output = output_of("--seed 1001", "w w n ee ee ee ee ee ee quit all")
+    frame = after(output, "Turn 9 of 9. You: hard east. It: still.\n")
+    picture = frame.lines()[1..].map(line => "{line}")
+    expect ["I6", "I7", "I8"].map(name => tile_in(picture, at(name), left: 36))
+      == ["x ", "X ", "##"]
   })
 }
