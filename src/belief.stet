@@ -110,6 +110,9 @@ fn way_chances_in(pool: Pool) -> List<List<F64>> {
 }
 
 pub fn Belief.learn(edit self, report: Report) {
+  // Whatever move it has made, no guess has the two fish sharing a cell.
+  claim every guess in @guesses() { guess.fish.is_clear_of(report.fish) }
+
   @chart.learn(report)
   @stroke_rate = 0.85 * @stroke_rate + 0.15 * if report.feelings.is_empty() { 0.1 } else { 0.9 }
   pool = @chart.open_pool()

@@ -88,6 +88,11 @@ fn forecasts_in_random_duel(seed: Seed, turns: Int) -> List<Forecast> {
       if belief.chart.terrain[cell] is :rock { expect chance == 0.0 }
     }
 
+    own = [duel.computer.fish.head, duel.computer.fish.tail()]
+    expect own.all(cell => map[cell] == 0.0)
+    expect belief.guesses()
+      .all(guess => not own.has(guess.fish.head) and not own.has(guess.fish.tail()))
+
     expected_log = map.sum(chance => if chance > 0.0 { chance * chance.ln() } else { 0.0 })
     forecasts.push(Forecast { truth: map[duel.player.fish.head], expected_log })
   }
@@ -95,7 +100,7 @@ fn forecasts_in_random_duel(seed: Seed, turns: Int) -> List<Forecast> {
   forecasts
 }
 
-test "the map adds up to 1, and never rules out the truth" (seed: Seed) {
+test "the map adds up to 1, keeps the fish apart, and never rules out the truth" (seed: Seed) {
   set_time_limit(120s)
   expect forecasts_in_random_duel(seed, 14).all(forecast => forecast.truth > 0.0)
 }
