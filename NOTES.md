@@ -22,6 +22,7 @@ None.
 12. Marks change nothing in play: the same seed and moves give the same duel or match as without them.
 13. The computer never passes up a sure tag. If it has felt me in the turn just ended, my tail is
     beside its head, and its tail isn't beside my head, it tags me in the next turn.
+14. The computer's map never has the two fish sharing a cell, whatever move it has made.
 
 ## Other rules
 - The pool is 15 cells by 9, with 24 of rock. No two cells are more than 30 apart by water. Its

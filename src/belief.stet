@@ -34,12 +34,21 @@ fn slot(fish: Fish) -> Int { (fish.head * 4 + Int(fish.heading)) * 3 + fish.mome
 fn no_weights() -> Weights { List.filled(cell_count * 4 * 3, 0.0) }
 
 fn even_weights(is_possible: fn(Fish) -> Bool) -> Weights {
+  claim every fish: Fish { is_possible(fish) or result.get(slot(fish)) == 0.0 }
+
   var weights = no_weights()
   for fish in poses {
+    invariant every other: Fish { is_possible(other) or weights.get(slot(other)) == 0.0 }
+
     if is_possible(fish) { weights[slot(fish)] = 1.0 }
   }
 
   weights
+}
+
+// No pose that shares a cell with this fish has any weight.
+spec fn leave_room_for(weights: Weights, own: Fish) -> Bool {
+  every fish in poses { fish.is_clear_of(own) or weights.get(slot(fish)) == 0.0 }
 }
 
 pub data Guess { fish: Fish, chance: F64 }
@@ -61,9 +70,12 @@ pub type Belief {
   // How often it has been making strokes lately.
   stroke_rate: F64 = 0.5,
 }
+  claim @settled.size == @reports.size + 1
 
 // `known` is what it has felt of this pool in earlier duels.
 pub fn Belief.new(own: Fish, known: Chart = blank_chart) -> Belief {
+  claim every guess in result.guesses() { guess.fish.is_clear_of(own) }
+
   chart = Chart(own, known)
   pool = chart.open_pool()
   start = even_weights(fish => {
@@ -86,6 +98,10 @@ pub fn Belief.guesses(self) -> List<Guess> {
 
 // For each cell, the chance that the other fish's head is there.
 pub fn Belief.map(self) -> List<F64> {
+  claim every cell: Cell {
+    result.get(cell) == 0.0 or any guess in @guesses() { guess.fish.head == cell }
+  }
+
   var map = List.filled(cell_count, 0.0)
   for guess in @guesses() { map[guess.fish.head] += guess.chance }
   map
@@ -125,7 +141,12 @@ pub fn Belief.learn(edit self, report: Report) {
     @settled.remove(0)
   }
 
-  for feeling in report.feelings { @account_for(pool, feeling) }
+  for feeling in report.feelings {
+    invariant @reports.last() == report and leave_room_for(@settled[@reports.size], report.fish)
+
+    @account_for(pool, feeling)
+  }
+
   @chances = @with_unfelt_strokes(pool, report.fish.head)
   if @chances.sum() < negligible { @start_again(pool) }
   @normalize()
@@ -133,10 +154,15 @@ pub fn Belief.learn(edit self, report: Report) {
 
 // Moves `settled` on by the stroke that made this ripple.
 fn Belief.account_for(edit self, pool: Pool, feeling: Feeling) {
+  claim if @reports.last() is some(last) { leave_room_for(@settled[@reports.size], last.fish) }
+
   distances = pool.distances_from(feeling.at)
   bearings = bearings_at(pool, feeling.at, distances)
   var settled: List<Weights> = [no_weights()]
   for turn, report in @reports {
+    invariant settled.size == turn + 1
+    invariant turn == 0 or leave_room_for(settled[turn], @reports[turn - 1].fish)
+
     // The ripple of a stroke in that turn has come this far, or up to two cells less.
     farthest = beats_per_turn * (@reports.size - turn)
     settled.push(@after_turn(pool, report, settled[turn], @settled[turn], (origin, stroke) => {
@@ -152,9 +178,15 @@ fn Belief.account_for(edit self, pool: Pool, feeling: Feeling) {
 
 // Where the fish is now, allowing for strokes whose ripples are still on their way.
 fn Belief.with_unfelt_strokes(self, pool: Pool, own_head: Cell) -> Weights {
+  claim if @reports.last() is some(last) and leave_room_for(@settled[@reports.size], last.fish) {
+    leave_room_for(result, last.fish)
+  }
+
   distances = pool.distances_from(own_head)
   var unfelt = no_weights()
   for turn, report in @reports {
+    invariant turn == 0 or leave_room_for(unfelt, @reports[turn - 1].fish)
+
     farthest = beats_per_turn * (@reports.size - turn)
     unfelt = @after_turn(pool, report, unfelt, added(unfelt, @settled[turn]), (origin, _) => {
       distances[origin].map(distance => detour_chance(farthest + 1 - distance)) else 0.0
@@ -175,6 +207,8 @@ fn Belief.after_turn(
   stroking: Weights,
   fit: fn(Cell, Stroke) -> F64,
 ) -> Weights {
+  claim leave_room_for(result, report.fish)
+
   var weights = no_weights()
   for fish in poses {
     for move in [Move.glide, :still] {
@@ -191,8 +225,12 @@ fn Belief.after_turn(
     }
   }
 
-  for fish in poses {
-    if weights[slot(fish)] > 0.0 and not could_be(fish, pool, report) { weights[slot(fish)] = 0.0 }
+  for at, fish in poses {
+    invariant every done in poses[..at] {
+      done.is_clear_of(report.fish) or weights.get(slot(done)) == 0.0
+    }
+
+    if weights[slot(fish)] != 0.0 and not could_be(fish, pool, report) { weights[slot(fish)] = 0.0 }
   }
 
   weights
@@ -213,12 +251,11 @@ fn add_move(edit weights: Weights, pool: Pool, fish: Fish, move: Move, weight: F
 
 // Whether the other fish could have lain like this at the end of the reported turn.
 pub fn could_be(fish: Fish, pool: Pool, report: Report) -> Bool {
+  // A still fish feels no water, so what it felt doesn't always rule out its own cells.
+  if not fish.is_clear_of(report.fish) { return false }
   around = report.surroundings
   if around.other is some(sighting) { return sighting == Sighting.of_fish(fish) }
-  fish.is_in_water(pool)
-    and fish.head != report.fish.head
-    and not around.water.has(fish.head)
-    and not around.water.has(fish.tail())
+  fish.is_in_water(pool) and not around.water.has(fish.head) and not around.water.has(fish.tail())
 }
 
 // The chance that rocks we haven't felt make a path at least this many cells longer.
@@ -244,8 +281,13 @@ fn bearing_fit(expected: Bearing?, felt: Bearing) -> F64 {
 
 // Nothing that we believed fits any more, so this keeps only what was felt nearby.
 fn Belief.start_again(edit self, pool: Pool) {
+  claim if @reports.last() is some(last) { leave_room_for(@chances, last.fish) }
+
   @settled = [even_weights(fish => fish.is_in_water(pool))]
-  for report in @reports {
+  for turn, report in @reports {
+    invariant @settled.size == turn + 1
+    invariant turn == 0 or leave_room_for(@settled[turn], @reports[turn - 1].fish)
+
     @settled.push(even_weights(fish => could_be(fish, pool, report)))
   }
 
@@ -253,6 +295,11 @@ fn Belief.start_again(edit self, pool: Pool) {
 }
 
 fn Belief.normalize(edit self) {
+  claim @chances.size == old @chances.size
+  claim every at, chance in old @chances {
+    if chance == 0.0 { not (@chances[at] > 0.0) }
+  }
+
   total = @chances.sum()
   for edit chance in @chances { chance /= total }
   for edit weights in @settled {
