@@ -496,3 +496,14 @@ test "the computer's map hides no guess under its own tail" with scenarios {
       == ["x ", "X ", "##"]
   })
 }
+
+test "the help warns that a fish can slip past, as one does here" with scenarios {
+  with_tool(() => {
+    expect output_of("--seed 528", "g ww g g quit").contains(
+      "Near misses:\n"
+        + "  Turn 4: you came within 2 cells of its tail at E4, without feeling it.\n"
+        + "  Turn 4: it came within 2 cells of your tail at F2, without feeling it.\n\n"
+    )
+    expect screen.help.contains("You feel around only as the turn ends, so a fish can slip past")
+  })
+}
