@@ -215,6 +215,27 @@ test "the help doesn't promise that a ripple from the north began to the north" 
   expect help.lines().all(line => not line.contains("straight up") or line.contains("open water"))
 }
 
+// How many cells the help's table says that a move feels.
+fn promised_range(move: Move) -> Int {
+  name = if move is :stroke(stroke, _) { "{stroke.name} stroke" } else { "glide" }
+  row = help.lines().first_where(line => line.contains("  {name}  ")) else panic("it has a row")
+  row.cut_text("feels ").1?.words().first()?.to_int() else panic("a row has a range")
+}
+
+// The fish start close together, so that they often pass each other.
+test "the player feels the other fish whenever the help says that it will" (seed: Seed) {
+  cave = Cave { pool: Pool {}, player, computer: Fish { head: at("E3"), heading: :west } }
+  beats_felt = if help.contains("only as the turn ends") { 1 } else { 3 }
+  for turn in random_turns(cave, seed, 10) {
+    if turn.player.surroundings.water.is_empty() { continue }
+    for beat in turn.beats.last_items(beats_felt) {
+      (head, other) = (beat.player.head, beat.computer)
+      gap = min(open_distance(head, other.head), open_distance(head, other.tail()))
+      expect gap > promised_range(turn.player.move) or turn.player.surroundings.other is not none
+    }
+  }
+}
+
 fn marked_cells(logbook: Logbook) -> Text { (logbook.marks() else []).map(cell_name).join(" ") }
 
 test "a sighting in a ripple's turn, or since, clears the marks until a later turn's ripple" {
