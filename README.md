@@ -22,7 +22,8 @@ Swim at the other fish's tail to win. You both move at once, and if you both tag
 | `g` | glide | 1 cell straight on | 2 cells | none |
 | `x` | keep still | nowhere | nothing | none |
 
-Words work too, as in `hard north`, and there are `help` and `quit`.
+You feel around only as the turn ends, so a fish can slip past unfelt. Words work too, as in
+`hard north`, and there are `help` and `quit`.
 
 A ripple starts where the stroke began, and spreads three cells a turn, going around rock. You feel
 only the side that it comes from and its strength, so a soft stroke nearby feels just like a hard

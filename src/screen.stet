@@ -17,6 +17,7 @@ pub const help = """
     g             glide         1 cell, silent   feels 2 cells
     x             keep still    silent           feels only ripples
 
+  You feel around only as the turn ends, so a fish can slip past unfelt.
   A hard stroke gives you two glides, and a soft stroke gives one.
   Each stroke sends a ripple from where you began it. It spreads 3 cells a turn,
   going around rock, so it tells where a fish was, and not where it is.
