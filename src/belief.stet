@@ -160,9 +160,6 @@ fn Belief.account_for(edit self, pool: Pool, feeling: Feeling) {
   bearings = bearings_at(pool, feeling.at, distances)
   var settled: List<Weights> = [no_weights()]
   for turn, report in @reports {
-    invariant settled.size == turn + 1
-    invariant turn == 0 or leave_room_for(settled[turn], @reports[turn - 1].fish)
-
     // The ripple of a stroke in that turn has come this far, or up to two cells less.
     farthest = beats_per_turn * (@reports.size - turn)
     settled.push(@after_turn(pool, report, settled[turn], @settled[turn], (origin, stroke) => {

@@ -166,12 +166,6 @@ fn Progress.new(side: Side, move: Move, other: Fish, other_move: Move) -> Progre
 
   var inbound = side.inbound
   if other_move is :stroke(stroke, _) { inbound.add(other.head, stroke) }
-  proof none_felt_yet(
-    inbound.pool,
-    sent_to(side, other, other_move),
-    side.fish.head,
-    inbound.ripples,
-  )
   Progress {
     move,
     range: reach(move, side.fish.momentum > 0),

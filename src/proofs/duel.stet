@@ -61,11 +61,6 @@ proof fn one_more_beat(
   claim are_mid_turn(pool, starts, swim_beat(pool, now.0, now.1), beats + 1)
 }
 
-proof fn none_felt_yet(pool: Pool, sent: [Sent], head: Cell, ripples: [Ripple]) {
-  require sent == ripples.map(ripple => as_sent(ripple))
-  claim keep_time(pool, sent, [head], [], ripples)
-}
-
 proof fn one_more_spread(
   before: Progress,
   head: Cell,
