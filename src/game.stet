@@ -98,6 +98,9 @@ pub fn Game.play(edit self, move: Move) -> Report uses nothing {
   claim @history.last() is some(played)
     and has_learned(@hunter.belief.chart, old @hunter.belief.chart, played.turn.computer)
 
+  // Its map never has the player in a cell where its own fish really lies.
+  claim every guess in @hunter.belief.guesses() { guess.fish.is_clear_of(@duel.computer.fish) }
+
   // The computer never passes up a sure tag, whatever move the player makes.
   claim if (old self).has_a_sure_tag() { @ending() == :computer_tags }
 

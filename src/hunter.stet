@@ -63,6 +63,7 @@ pub fn Hunter.new(fish: Fish, take rng: random.Rng, known: Chart = blank_chart) 
 pub fn Hunter.learn(edit self, report: Report) {
   claim @fish == report.fish and @sighting == report.surroundings.other
   claim has_learned(@belief.chart, old @belief.chart, report)
+  claim every guess in @belief.guesses() { guess.fish.is_clear_of(@fish) }
 
   @fish = report.fish
   @sighting = report.surroundings.other
