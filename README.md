@@ -55,15 +55,20 @@ duels, and can replay any of them by typing its number.
 - **The computer steers only by what it has felt.** It starts with its own place, some random
   numbers and, in a match, its chart from the duel before. After that, it's told only what its own
   fish does and feels.
+- **The computer never passes up a sure tag.** If it felt you in the turn just ended, your tail is
+  beside its head, and its tail isn't beside your head, it wins in the next turn, whatever you do.
+- **Its map never has the two fish sharing a cell.** At the start and after every turn, it gives no
+  chance to your head or tail being where its own head or tail is.
 - **As a turn ends, each fish feels just the water, rock and other fish in its move's range,** as the
   table gives it, and nothing behind rock. So a fish can pass by unfelt in the middle of a turn. Two
   fish also feel each other after a bump or a tag, and neither of those is ever made up.
 - **You're given what your own fish felt,** and your chart gains just that.
 - **The `?` cells are just those that fit your last ripple, going by your chart.** They're measured
-  from where you felt it, round the rock that you've felt, and are never on that rock. There are none
-  before a duel's first ripple, or if you've felt the other fish in that ripple's turn or since.
-  They can miss the cell where the ripple really began. They're sure to include it if your chart has
-  all the rock, and the ripple's direction and strength were reported rightly, which is only tested.
+  from where you felt it, round the rock that you've felt, and are never on that rock. For a ripple
+  felt in turn T, none is more than 3 × T cells off. There are none before a duel's first ripple, or
+  if you've felt the other fish in that ripple's turn or since. They can miss the cell where the
+  ripple really began. They're sure to include it if your chart has all the rock, and the ripple's
+  direction, strength and turn were reported rightly, which is only tested.
 - **No fish is ever in rock,** or in the same cell as the other, and none jumps a cell. A fish that
   tags wins, or draws if both do.
 - **The pool has nowhere to hide a tail.** Whichever cell a head blocks, the rest of the water is
@@ -101,6 +106,7 @@ These rules share three gaps, which are only tested:
 - That in a later duel its map starts evenly spread over where you could be, and never gives a
   chance to rock that it knows.
 - All that's typed and printed. In random duels, your picture is compared with the true pool, its
-  marks with a separate model, and the replay's paths and near misses with the true tracks. Until
-  the duel, or the whole match, is over, the program prints only the score, the verdicts and what
-  comes from your own fish's starting places and reports.
+  marks and the line that no cell fits with a separate model, the help's ranges with what you feel,
+  and the replay's paths and near misses with the true tracks. Until the duel, or the whole match,
+  is over, the program prints only the score, the verdicts and what comes from your own fish's
+  starting places and reports.
