@@ -479,11 +479,12 @@ test "the computer takes a sure tag" with scenarios {
     words = "s s w w w w w w w w w"
     expect output_of("--seed 394", words).contains("The other fish wins.")
 
-    moves = replayed_turns("--seed 394", words).map(line => after(line, "It: "))
+    turns = replayed_turns("--seed 394", words)
+    moves = turns.map(line => after(line, "It: "))
     expect moves[..10].join(" ")
       == "soft east. soft north. hard east. hard east. hard east. "
         + "soft east. soft east. hard south. soft north. hard north."
-    expect moves.size == 11 and moves[10].ends_with(" north.")
+    expect turns[10..] == ["Turn 11 of 11. You: soft west. It: soft north."]
   })
 }
 
@@ -505,5 +506,85 @@ test "the help warns that a fish can slip past, as one does here" with scenarios
         + "  Turn 4: it came within 2 cells of your tail at F2, without feeling it.\n\n"
     )
     expect screen.help.contains("You feel around only as the turn ends, so a fish can slip past")
+  })
+}
+
+// For each time that a move is asked for, its turn, and whether `no_fit` is the line before.
+fn warnings_by_question(output: Str) -> List<(Int, Bool)> {
+  lines = output.lines()
+  var questions = List<(Int, Bool)>()
+  for index, line in lines {
+    (start, some(_)) = line.cut_text(". Your move?") else continue
+    turn = after(start, "Turn ").to_int() else panic("a question has its turn")
+    questions.push((turn, lines[index - 1] == no_fit))
+  }
+
+  questions
+}
+
+test "each picture says that no cell fits, for as long as that's so" with scenarios {
+  with_tool(() => {
+    expect warnings_by_question(output_of("--seed 14", stills(8)))
+      == List.filled_by(9, index => index + 1).map(turn => (turn, 5 <= turn <= 8))
+  })
+}
+
+test "that no cell fits isn't repeated after help, or a line that isn't a move" with scenarios {
+  with_tool(() => {
+    output = output_of("--seed 1166", "g ww ee ww help swim")
+    expect warnings_by_question(output)[4..] == [(5, true), (5, false), (5, false)]
+    expect output.count(no_fit) == 1
+  })
+}
+
+// The words for keeping still for this many turns.
+fn stills(turns: Size) -> Text { "x ".repeat(turns).trim_end() }
+
+test "the computer keeps its own move when that takes a sure tag" with scenarios {
+  with_tool(() => {
+    (options, turns, last_turn) = each(
+      ("--seed 121", 8, "Turn 8 of 8. You: still. It: glide."),
+      ("--seed 5", 7, "Turn 7 of 7. You: still. It: hard north."),
+    )
+    expect replayed_turns(options, stills(turns)).last() == last_turn
+    expect output_of(options, stills(turns)).contains("The other fish wins.")
+  })
+}
+
+test "the computer finds a still fish, even after a long search" with scenarios {
+  set_time_limit(120s)
+  with_tool(() => {
+    output = output_of("--seed 113", "{stills(60)} all")
+    expect output.contains("The other fish wins.")
+    expect output.contains("\nTurn 60 of 60. You: still. It: hard east.\n")
+  })
+}
+
+test "each frame says what chance the computer gave to the player's cell" with scenarios {
+  with_tool(() => {
+    moves = "ee\nw\ng\ne\ne\n"
+    output = run_command("--seed 147", input: "{moves}all\n").stdout
+    expect output.lines().filter_map(line => line.strip_prefix("It gave ")).join("\n") == """
+      0% to F5, where you were.
+      12% to E5, where you were.
+      8% to D5, where you were.
+      23% to E5, where you were.
+      100% to E5, where you were.
+      """
+    expect run_command("--seed 147", input: "{moves} A \n").stdout == output
+  })
+}
+
+test "a seed gives duel 2 its own places, and the computer its own moves there" with scenarios {
+  with_tool(() => {
+    output = output_of("--seed 147 --first-to 2", "ee w g e e x x x quit 2 all")
+    expect after(output, "\nDuel 2. ").lines()[2].ends_with("You're at J4, facing west.")
+
+    replay = after(output, "The other fish's path\n")
+    paths = replay.lines().map(line => "{line}")
+    expect tile_in(paths, at("C9"), left: 36).starts_with("S")
+    expect tile_in(paths, at("C6"), left: 36).starts_with("X")
+    expect replay.lines().filter_map(line => line.cut_text(" It: ").1).join(" ")
+      == "hard east. hard north. glide."
   })
 }
