@@ -1,10 +1,9 @@
 import random
 import ./cave { Cave, Seed }
 import ./duel { Duel }
-import ./fish { all_moves }
 import ./grid { column, row }
-import ./helpers { at, pool_with_rocks }
-import ./senses { Surroundings, feel_around }
+import ./helpers { at, pool_with_rocks, random_move, still_report }
+import ./senses { feel_around }
 
 const listener = Fish { head: at("B5"), heading: :east }
 
@@ -66,8 +65,7 @@ test "a fish that makes no stroke gives nothing away" {
 test "when nothing that it believed fits, it starts again from what it feels" {
   var belief = Belief(listener)
   other = Sighting { head: at("C5"), tail: at("D5") }
-  surroundings = Surroundings { water: [], rock: [], other }
-  belief.learn(Report { move: :still, fish: listener, obstacle: :head, feelings: [], surroundings })
+  belief.learn(Report { ..still_report(listener, [], other), obstacle: :head })
   expect belief.map()[at("C5")] > 0.999
 }
 
@@ -79,7 +77,7 @@ fn forecasts_in_random_duel(seed: Seed, turns: Int) -> List<Forecast> {
   var duel = Duel(cave), belief = Belief(cave.computer), rng = random.new(seed)
   var forecasts = List<Forecast>()
   for _ in 0..turns {
-    turn = duel.play(all_moves[rng.below(10)], all_moves[rng.below(10)])
+    turn = duel.play(random_move(edit rng), random_move(edit rng))
     if turn.ending is not none { break }
     belief.learn(turn.computer)
     map = belief.map()

@@ -1,17 +1,7 @@
-import ./fish { Fish, all_moves }
+import ./fish { Fish }
 import ./grid { cell_name }
-import ./helpers { at, pool_with_rocks }
+import ./helpers { Moves, Routine, at, played, pool_with_rocks, random_move, typed }
 import ./pool { Pool }
-
-fn played(take game: Game, moves: [Move]) -> Game {
-  for move in moves {
-    if game.ending() is none { _ = game.play(move) }
-  }
-
-  game
-}
-
-type Moves = List<Move> where it.size <= 8
 
 test "the same seed and moves give the same duel" (seed: Seed, moves: Moves) {
   set_time_limit(120s)
@@ -97,8 +87,7 @@ test "the next duel's places don't depend on how this one went" (seed: Seed, mov
 }
 
 test "ripples that were on their way are gone in the next duel" {
-  (north, south) = (Move.stroke(:soft, :north), Move.stroke(:soft, :south))
-  game = played(Game(204), [north, north, south, south])
+  game = played(Game(204), typed("n n s s"))
   expect game.ending() == :computer_tags
   expect [game.duel.player, game.duel.computer].all(side => not side.inbound.ripples.is_empty())
 
@@ -119,7 +108,7 @@ test "the computer keeps just what it has felt, and gives no chance to rock that
         == if not felt.has(cell) { :unknown } else if pool.is_water[cell] { :water } else { :rock }
     }
 
-    game = played(game, List.filled_by(12, _ => all_moves[rng.below(10)]))
+    game = played(game, List.filled_by(12, _ => random_move(edit rng)))
     for past in game.history {
       around = past.turn.computer.surroundings
       felt.extend(around.water + around.rock)
@@ -134,8 +123,7 @@ test "the computer keeps just what it has felt, and gives no chance to rock that
 
 test "in a long match, the computer's map never gives a chance to rock that it has felt" {
   set_time_limit(120s)
-  (north, south) = (Move.stroke(:soft, :north), Move.stroke(:soft, :south))
-  var game = played(Game(204), [north, north, south, south]), rock = Set<Cell>()
+  var game = played(Game(204), typed("n n s s")), rock = Set<Cell>()
   for number in 2..=9 {
     for past in game.history { rock.extend(past.turn.computer.surroundings.rock) }
     game = played(game.next(204, number), List.filled(100, Move.still))
@@ -145,8 +133,6 @@ test "in a long match, the computer's map never gives a chance to rock that it h
 
   expect rock.size > 12
 }
-
-type Routine = List<Move> where 1 <= it.size <= 4
 
 // 300 turns are several times what a hunt should take, so that only a stall can use them up.
 test "a chart from earlier duels doesn't make the computer stall" (seed: u32, routine: Routine) {
@@ -160,8 +146,7 @@ test "a chart from earlier duels doesn't make the computer stall" (seed: u32, ro
 }
 
 test "after keeping still, the computer's map has nothing where its own fish lies" {
-  (west, east) = (Move.stroke(:soft, :west), Move.stroke(:hard, :east))
-  last = played(Game(1001), [west, west, :stroke(:soft, :north)] + List.filled(6, east)).history[8]
+  last = played(Game(1001), typed("w w n ee ee ee ee ee ee")).history[8]
   Report { move, fish, .. } = last.turn.computer
   expect move == :still and fish.head == at("I7") and fish.tail() == at("I6")
   expect last.map[at("I6")] == 0.0 and last.map[at("I7")] == 0.0

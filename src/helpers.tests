@@ -1,11 +1,14 @@
 // What the tests of several modules share.
 import random
 import ./cave { Cave, Seed }
+import ./commands
 import ./duel { Duel, Turn }
-import ./fish { Stroke, all_moves }
+import ./fish { Fish, Move, Stroke, all_moves }
+import ./game { Game }
 import ./grid { Cell, width }
 import ./pool { Pool }
-import ./ripples { Strength }
+import ./ripples { Feeling, Strength }
+import ./senses { Report, Sighting, Surroundings }
 
 // The cell with a name such as "C4".
 pub fn at(name: Str) -> Cell { Int(name[1] - '1') * width + Int(name[0] - 'A') }
@@ -54,11 +57,46 @@ pub fn model_strength(stroke: Stroke, distance: Int) -> Strength {
   Strength.all[max((if stroke is :hard { 5 } else { 3 }) - distance.ceil_div(3), 0)]
 }
 
+// The report of a fish that has kept still, and so has felt neither water nor rock.
+pub fn still_report(
+  fish: Fish,
+  take feelings: List<Feeling> = [],
+  other: Sighting? = none,
+) -> Report {
+  surroundings = Surroundings { water: [], rock: [], other }
+  Report { move: :still, fish, obstacle: none, feelings, surroundings }
+}
+
+// The player's moves in a short duel.
+pub type Moves = List<Move> where it.size <= 8
+
+// A few moves that the player makes over and over.
+pub type Routine = List<Move> where 1 <= it.size <= 4
+
+// The moves for words such as "ee w g".
+pub fn typed(words: Str) -> List<Move> {
+  words.words().map(word => {
+    some(:move(move)) = commands.parse(word) else panic("that's a move")
+    move
+  })
+}
+
+pub fn random_move(edit rng: random.Rng) -> Move { all_moves[rng.below(all_moves.size)] }
+
+// The game after the player has made these moves, or as many as come before a tag.
+pub fn played(take game: Game, moves: [Move]) -> Game {
+  for move in moves {
+    if game.ending() is none { _ = game.play(move) }
+  }
+
+  game
+}
+
 // The turns of a duel in which both fish swim at random.
 pub fn random_turns(cave: Cave, seed: Seed, most: Int) -> List<Turn> {
   var duel = Duel(cave), rng = random.new(seed), turns = List<Turn>()
   while turns.size < most and turns.last()?.ending is none {
-    turns.push(duel.play(all_moves[rng.below(10)], all_moves[rng.below(10)]))
+    turns.push(duel.play(random_move(edit rng), random_move(edit rng)))
   }
 
   turns

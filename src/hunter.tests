@@ -1,8 +1,7 @@
 import ./cave { Cave, min_starting_distance, resting_places }
 import ./duel { Duel, Ending }
 import ./fish { Momentum }
-import ./helpers { at, plain_distances, pool_with_rocks }
-import ./senses { Sighting, Surroundings }
+import ./helpers { Routine, at, plain_distances, pool_with_rocks, random_move, still_report }
 
 // How a duel ends within this many turns, if the player's moves come from `pick`.
 fn hunt(cave: Cave, seed: Int, turns: Int, pick: fn() -> Move) -> Ending? {
@@ -43,14 +42,7 @@ test "it never passes up a sure tag, whatever its track and its plan" (
     var hunter = Hunter(computer, random.new(rng.below(1000)))
     hunter.track = List.filled(rng.below(track_length), computer.head)
     hunter.plan = :weigh_the_odds(rng.below(patience))
-    surroundings = Surroundings { water: [], rock: [], other: Sighting.of_fish(player) }
-    hunter.learn(Report {
-      move: :still,
-      fish: computer,
-      obstacle: none,
-      feelings: [],
-      surroundings,
-    })
+    hunter.learn(still_report(computer, other: Sighting.of_fish(player)))
 
     move = hunter.choose()
     for reply in all_moves {
@@ -82,9 +74,7 @@ test "it soon catches a fish that swims at random" {
   set_time_limit(120s)
   var rng = random.new(0), wins = 0
   for seed in 0..12 {
-    if hunt(Cave(u64(seed)), seed, 30, () => all_moves[rng.below(10)]) == :computer_tags {
-      wins += 1
-    }
+    if hunt(Cave(u64(seed)), seed, 30, () => random_move(edit rng)) == :computer_tags { wins += 1 }
   }
 
   expect wins >= 10
@@ -132,8 +122,6 @@ test "it tags a fish that stays in the pool's best hiding place, silent or not" 
   move = stays[choice % stays.size]
   expect hunt(Cave { ..cave, player }, seed, ample_turns, () => move) == :computer_tags
 }
-
-type Routine = List<Move> where 1 <= it.size <= 4
 
 test "a duel with a fish that repeats a few moves has an end" (seed: u32, routine: Routine) {
   set_time_limit(120s)

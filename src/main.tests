@@ -2,9 +2,8 @@
 import random
 import server/scenarios { becomes_true, run_command, start_command }
 import ./cave { Cave }
-import ./fish { all_moves }
 import ./grid { cell_name }
-import ./helpers { at, tile_in }
+import ./helpers { Moves, at, random_move, tile_in }
 import ./hunter { Hunter }
 
 fn with_tool(scene: fn()) { scenarios.run(main, autostart: false, scene) }
@@ -76,8 +75,6 @@ fn line_for(move: Move) -> Text {
     :still => "still\n"
   }
 }
-
-type Moves = List<Move> where it.size <= 8
 
 test "only the player's own reports are printed until the duel is over, and then its replay" (
   seed: Seed,
@@ -316,7 +313,7 @@ test "a match prints only the score and the player's own reports, and then the r
       expected.add("{block(logbook.picture())}{logbook.prompt()}\n")
       if turns_left == 0 { break }
       turns_left -= 1
-      move = all_moves[rng.below(10)]
+      move = random_move(edit rng)
       input.add(line_for(move))
       _ = game.play(move)
       report = game.history[turn - 1].turn.player

@@ -1,22 +1,12 @@
-import ./commands
-
-fn game_after(seed: Int, moves: Str) -> Game {
-  var game = Game(u64(seed))
-  for word in moves.words() {
-    some(:move(move)) = commands.parse(word) else panic("that's a move")
-    _ = game.play(move)
-  }
-
-  game
-}
+import ./helpers { played, typed }
 
 // A duel that the player has won, lost, drawn or left.
 fn game_with(letter: u8) -> Game {
   match letter {
-    'w' => game_after(147, "ee w g e e")
-    'l' => game_after(204, "n n s s")
-    'd' => game_after(75, "w g ww s")
-    else => game_after(147, "ee w")
+    'w' => played(Game(147), typed("ee w g e e"))
+    'l' => played(Game(204), typed("n n s s"))
+    'd' => played(Game(75), typed("w g ww s"))
+    else => played(Game(147), typed("ee w"))
   }
 }
 

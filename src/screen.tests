@@ -2,7 +2,8 @@ import ./cave { Cave, Seed }
 import ./duel { Duel }
 import ./grid { Direction, open_distance }
 import ./helpers {
-  at, model_side, model_strength, plain_distances, pool_with_rocks, random_turns, tile_in,
+  at, model_side, model_strength, plain_distances, pool_with_rocks, random_turns, still_report,
+  tile_in,
 }
 import ./pool { Pool }
 import ./ripples { Bearing }
@@ -166,23 +167,18 @@ test "a bump and a tag are put in words, with where the other fish lies" {
     == ["You make a soft stroke north. You nip a tail!", sighting]
 }
 
-fn still_report(take feelings: List<Feeling>, other: Sighting? = none) -> Report {
-  surroundings = Surroundings { water: [], rock: [], other }
-  Report { move: :still, fish: player, obstacle: none, feelings, surroundings }
-}
-
 test "each ripple of a turn is told, with its own side" {
   feelings = Bearing.all.map(from => Feeling { at: at("B2"), from, strength: :strong })
   sides = "north north-east east south-east south south-west west north-west".words()
-  expect narrate(still_report(feelings))[1..]
+  expect narrate(still_report(player, feelings))[1..]
     == sides.map(side => "A strong ripple from the {side}: hard 4-6 cells off.")
 }
 
 test "the panel has the latest five ripples and the last sighting, as they were felt" {
   var logbook = Logbook(player)
-  logbook.learn(still_report([], Sighting { head: at("C2"), tail: at("D2") }))
+  logbook.learn(still_report(player, [], Sighting { head: at("C2"), tail: at("D2") }))
   for cell in ["A1", "B1", "C1"] {
-    logbook.learn(still_report([
+    logbook.learn(still_report(player, [
       Feeling { at: at(cell), from: :east, strength: :weak },
       Feeling { at: at(cell), from: :south, strength: :faint },
     ]))
@@ -243,12 +239,12 @@ test "a sighting in a ripple's turn, or since, clears the marks until a later tu
   other = Sighting { head: at("B3"), tail: at("B4") }
   var logbook = Logbook(player)
   for (report, marked) in [
-    (still_report([ripple], other), ""),
-    (still_report([]), ""),
-    (still_report([ripple]), "F2 G2 H2"),
-    (still_report([]), "F2 G2 H2"),
-    (still_report([], other), ""),
-    (still_report([ripple]), "F2 G2 H2"),
+    (still_report(player, [ripple], other), ""),
+    (still_report(player), ""),
+    (still_report(player, [ripple]), "F2 G2 H2"),
+    (still_report(player), "F2 G2 H2"),
+    (still_report(player, [], other), ""),
+    (still_report(player, [ripple]), "F2 G2 H2"),
   ] {
     logbook.learn(report)
     expect marked_cells(logbook) == marked
@@ -262,13 +258,13 @@ test "any ripple gets marks or a warning, until the other fish is felt" {
   felt = Feeling { at: at(each("B2", "C2")), from: each(Bearing.all), strength: each(Strength.all) }
   turn = each(1, 3)
   var logbook = Logbook(player), known = Set.of(own_tiles(player).keys()), tiles = own_tiles(player)
-  for _ in 1..turn { logbook.learn(still_report([])) }
-  for report in [still_report([felt]), still_report([])] {
+  for _ in 1..turn { logbook.learn(still_report(player)) }
+  for report in [still_report(player, [felt]), still_report(player)] {
     logbook.learn(report)
     check_picture(logbook, Pool {}, known, tiles, (turn, felt))
   }
 
-  logbook.learn(still_report([], Sighting { head: at("B3"), tail: at("B4") }))
+  logbook.learn(still_report(player, [], Sighting { head: at("B3"), tail: at("B4") }))
   (tiles[at("B3")], tiles[at("B4")]) = ("X ", "x ")
   check_picture(logbook, Pool {}, known, tiles, none)
 }
@@ -301,7 +297,7 @@ test "with all the rock on the chart, the cell where a ripple began is always ma
   rock = List.filled_by(cell_count, cell => Cell(cell)).filter(cell => not cave.pool.is_water[cell])
   var logbook = Logbook(cave.player)
   logbook.chart.learn(Report {
-    ..still_report([]),
+    ..still_report(player),
     surroundings: Surroundings { water: [], rock, other: none },
   })
 
