@@ -76,42 +76,64 @@ fn line_for(move: Move) -> Text {
   }
 }
 
+fn block(lines: [Text]) -> Text { "\n{lines.join("\n")}\n" }
+
+// What's typed in a whole run, and all that it should print.
+data Transcript { input: Text, output: Text }
+
+fn Transcript.new(seed: Seed) -> Transcript {
+  Transcript { input: "", output: "TAG IN THE DARK POOL, seed {seed}\n\n{screen.help}\n" }
+}
+
+// The player makes these moves until there's a tag, and leaves if they run out first. Returns the
+// last turn that it was asked for.
+fn Transcript.add_duel(
+  edit self,
+  edit game: Game,
+  edit logbook: Logbook,
+  moves: [Move],
+  heading: [Text],
+) -> Int {
+  var turn = 0
+  while game.ending() is none {
+    turn += 1
+    @output.add("{block(heading + logbook.picture())}{logbook.prompt()}\n")
+    move = moves.get(turn - 1) else break
+    @input.add(line_for(move))
+    _ = game.play(move)
+    report = game.history[turn - 1].turn.player
+    logbook.learn(report)
+    @output.add(block(screen.narrate(report)))
+  }
+
+  if game.ending() is none { @input.add("quit\n") }
+  @output.add("\n{verdict(game.ending())}\n")
+  turn
+}
+
+// The player asks for all of a replay's turns at once, if it has any.
+fn Transcript.add_replay(edit self, replay: Replay) {
+  @output.add(block(replay.summary()))
+  if replay.history.is_empty() { return }
+  @input.add("all\n")
+  @output.add("\nPress Enter to replay turn 1, or type \"all\" or \"quit\".\n")
+  for turn in 0..replay.history.size { @output.add(block(replay.frame(turn))) }
+}
+
+fn expect_transcript(options: Str, transcript: Transcript) {
+  run = run_command(options, input: transcript.input)
+  expect run.stdout == transcript.output and run.stderr == "" and run.exit_code == 0
+}
+
 test "only the player's own reports are printed until the duel is over, and then its replay" (
   seed: Seed,
   moves: Moves,
 ) with scenarios {
   set_time_limit(120s)
-  var game = Game(seed), logbook = Logbook(game.cave.player), input = ""
-  var expected = "TAG IN THE DARK POOL, seed {seed}\n\n{screen.help}\n"
-  for move in moves {
-    if game.ending() is not none { break }
-    expected.add("\n{logbook.picture().join("\n")}\n{logbook.prompt()}\n")
-    input.add(line_for(move))
-    _ = game.play(move)
-    report = game.history[game.history.size - 1].turn.player
-    logbook.learn(report)
-    expected.add("\n{screen.narrate(report).join("\n")}\n")
-  }
-
-  if game.ending() is none {
-    expected.add("\n{logbook.picture().join("\n")}\n{logbook.prompt()}\n")
-    input.add("quit\n")
-  }
-
-  replay = Replay { cave: game.cave, history: game.history }
-  expected.add("\n{verdict(game.ending())}\n\n{replay.summary().join("\n")}\n")
-  for at in 0..game.history.size {
-    if at == 0 {
-      expected.add("\nPress Enter to replay turn 1, or type \"all\" or \"quit\".\n")
-    }
-
-    expected.add("\n{replay.frame(at).join("\n")}\n")
-  }
-
-  with_tool(() => {
-    run = run_command("--seed {seed}", input: input + "all\n")
-    expect run.stdout == expected and run.stderr == ""
-  })
+  var game = Game(seed), logbook = Logbook(game.cave.player), transcript = Transcript(seed)
+  _ = transcript.add_duel(edit game, edit logbook, moves, heading: [])
+  transcript.add_replay(Replay { cave: game.cave, history: game.history })
+  with_tool(() => expect_transcript("--seed {seed}", transcript))
 }
 
 // Has a second hunter play the player's fish, and returns what it typed and how the duel ended.
@@ -287,8 +309,6 @@ test "duel 2 starts in the same places, however duel 1 went" with scenarios {
   })
 }
 
-fn block(lines: [Text]) -> Text { "\n{lines.join("\n")}\n" }
-
 // The player swims at random for `turns` in all, and then leaves, unless the match is over by then.
 test "a match prints only the score and the player's own reports, and then the replays" (
   seed: Seed,
@@ -296,9 +316,9 @@ test "a match prints only the score and the player's own reports, and then the r
   turns: u8,
 ) with scenarios {
   set_time_limit(120s)
-  var game = Game(seed), logbook = Logbook(game.cave.player), rng = random.new(seed)
-  var yours = 0, its = 0, turns_left = Int(turns) % 32, duels = List<Replay>(), list = List<Text>()
-  var input = "", expected = "TAG IN THE DARK POOL, seed {seed}\n\n{screen.help}\n"
+  var game = Game(seed), logbook = Logbook(game.cave.player), transcript = Transcript(seed)
+  var rng = random.new(seed), yours = 0, its = 0, duels = List<Replay>(), list = List<Text>()
+  moves = List.filled_by(Int(turns) % 32, _ => random_move(edit rng))
   while max(yours, its) < first_to {
     number = duels.size + 1
     if number > 1 {
@@ -306,22 +326,9 @@ test "a match prints only the score and the player's own reports, and then the r
       logbook = logbook.next(game.cave.player)
     }
 
-    var turn = 0
-    while game.ending() is none {
-      turn += 1
-      expected.add("\nDuel {number}. You {yours}, it {its}. First to {first_to}.")
-      expected.add("{block(logbook.picture())}{logbook.prompt()}\n")
-      if turns_left == 0 { break }
-      turns_left -= 1
-      move = random_move(edit rng)
-      input.add(line_for(move))
-      _ = game.play(move)
-      report = game.history[turn - 1].turn.player
-      logbook.learn(report)
-      expected.add(block(screen.narrate(report)))
-    }
-
-    expected.add("\n{verdict(game.ending())}\n")
+    moves_made = duels.sum(duel => duel.history.size)
+    score = "Duel {number}. You {yours}, it {its}. First to {first_to}."
+    turn = transcript.add_duel(edit game, edit logbook, moves[moves_made..], heading: [score])
     duels.push(Replay { cave: game.cave, history: game.history })
     list.push("Duel {number}: {how_it_ended(game.ending())} in turn {turn}.")
     ending = game.ending() else break
@@ -330,30 +337,20 @@ test "a match prints only the score and the player's own reports, and then the r
   }
 
   if game.ending() is none {
-    input.add("quit\n")
-    expected.add("\nThe match is unfinished: you {yours}, it {its}.\n")
+    transcript.output.add("\nThe match is unfinished: you {yours}, it {its}.\n")
   } else {
     winner = if yours > its { "You win" } else { "The other fish wins" }
-    expected.add("\n{winner} the match, {max(yours, its)} to {min(yours, its)}.\n")
+    transcript.output.add("\n{winner} the match, {max(yours, its)} to {min(yours, its)}.\n")
   }
 
-  expected.add(block(list) + question)
-  for at, duel in duels {
-    input.add("{at + 1}\n")
-    expected.add(block(duel.summary()))
-    if not duel.history.is_empty() {
-      input.add("all\n")
-      expected.add("\nPress Enter to replay turn 1, or type \"all\" or \"quit\".\n")
-    }
-
-    for turn in 0..duel.history.size { expected.add(block(duel.frame(turn))) }
-    expected.add(block(list) + question)
+  transcript.output.add(block(list) + question)
+  for index, duel in duels {
+    transcript.input.add("{index + 1}\n")
+    transcript.add_replay(duel)
+    transcript.output.add(block(list) + question)
   }
 
-  with_tool(() => {
-    run = run_command("--seed {seed} --first-to {first_to}", input: input)
-    expect run.stdout == expected and run.stderr == "" and run.exit_code == 0
-  })
+  with_tool(() => expect_transcript("--seed {seed} --first-to {first_to}", transcript))
 }
 
 table how_it_ended(ending: Ending?) -> Str {
