@@ -1,12 +1,10 @@
 import ./cave { Seed, resting_places }
 import ./fish { all_moves }
 import ./grid { Direction, open_distance }
-import ./helpers { at, model_side, model_strength, plain_distances, pool_with_rocks, random_turns }
-import ./ripples { Strength }
-
-fn duel_between(player: Fish, computer: Fish, rocks: Str = "") -> Duel {
-  Duel(Cave { pool: pool_with_rocks(rocks), player, computer })
+import ./helpers {
+  at, duel_between, model_side, model_strength, plain_distances, pool_with_rocks, random_turns,
 }
+import ./ripples { Strength }
 
 test "a ripple from nine cells away is felt in the third turn, and only then" {
   var duel =

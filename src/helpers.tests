@@ -57,6 +57,10 @@ pub fn model_strength(stroke: Stroke, distance: Int) -> Strength {
   Strength.all[max((if stroke is :hard { 5 } else { 3 }) - distance.ceil_div(3), 0)]
 }
 
+pub fn duel_between(player: Fish, computer: Fish, rocks: Str = "") -> Duel {
+  Duel(Cave { pool: pool_with_rocks(rocks), player, computer })
+}
+
 // The report of a fish that has kept still, and so has felt neither water nor rock.
 pub fn still_report(
   fish: Fish,

@@ -7,7 +7,9 @@ import ./commands { ReplayCommand }
 import ./duel { Ending }
 import ./fish { Move }
 import ./game { Game }
+import ./help { help }
 import ./matches { Match, Target }
+import ./narration { narrate }
 import ./replay { Replay }
 import ./screen { Logbook }
 
@@ -27,7 +29,7 @@ fn main() -> u8 {
 }
 
 fn play(seed: Seed, first_to: Target?) uses Console, Stdin {
-  Console.print("TAG IN THE DARK POOL, seed {seed}\n\n{screen.help}")
+  Console.print("TAG IN THE DARK POOL, seed {seed}\n\n{help}")
   if first_to is some(target) { play_match(seed, target) } else { play_single_duel(seed) }
 }
 
@@ -66,7 +68,7 @@ fn play_duel(edit game: Game, edit logbook: Logbook, heading: [Text]) {
     move = ask_for_move(logbook.prompt()) else break
     report = game.play(move)
     logbook.learn(report)
-    print_block(screen.narrate(report))
+    print_block(narrate(report))
   }
 
   print_block([verdict(game.ending())])
@@ -114,7 +116,7 @@ fn ask_for_move(prompt: Str) -> Move? {
     match commands.parse(try ask(prompt)) {
       some(:move(move)) => return move
       some(:quit) => return none
-      some(:help) => Console.print("\n{screen.help}\n")
+      some(:help) => Console.print("\n{help}\n")
       none => Console.print("That isn't a move.")
     }
   }

@@ -31,7 +31,7 @@ fn output_of(options: Str, words: Str) -> Text {
   run = run_command(options, input: words.split(' ').map(word => "{word}\n").join(""))
   expect run.exit_code == 0 and run.stderr == ""
   expect run.stdout.lines().all(line => line.char_count() <= 80)
-  after(run.stdout, "{screen.help}\n")
+  after(run.stdout, "{help}\n")
 }
 
 fn after(text: Str, mark: Str) -> Text { text.cut_text(mark).1 else panic("it's printed") }
@@ -103,7 +103,7 @@ fn find_duel(ending: Ending) -> (Seed, Text)? {
 data Transcript { input: Text, output: Text }
 
 fn Transcript.new(seed: Seed) -> Transcript {
-  Transcript { input: "", output: "TAG IN THE DARK POOL, seed {seed}\n\n{screen.help}\n" }
+  Transcript { input: "", output: "TAG IN THE DARK POOL, seed {seed}\n\n{help}\n" }
 }
 
 // The player makes these moves until there's a tag, and leaves if they run out first. Returns the
@@ -124,7 +124,7 @@ fn Transcript.add_duel(
     _ = game.play(move)
     report = game.history[turn - 1].turn.player
     logbook.learn(report)
-    @output.add(block(screen.narrate(report)))
+    @output.add(block(narrate(report)))
   }
 
   if game.ending() is none { @input.add("quit\n") }
@@ -200,7 +200,7 @@ test "the help warns that every mark may be wrong, since the picture can't tell"
     // This ripple began at M7.
     expect marks_after("--seed 882", "ee e") == ("", "L6 L7 L8")
     expect not output_of("--seed 882", "ee e").contains(no_fit)
-    expect screen.help.contains("Rock that you haven't felt can make every mark wrong.")
+    expect help.contains("Rock that you haven't felt can make every mark wrong.")
   })
 }
 
@@ -211,7 +211,7 @@ test "the help warns that a fish can slip past, as one does here" with scenarios
         + "  Turn 4: you came within 2 cells of its tail at E4, without feeling it.\n"
         + "  Turn 4: it came within 2 cells of your tail at F2, without feeling it.\n\n"
     )
-    expect screen.help.contains("You feel around only as the turn ends, so a fish can slip past")
+    expect help.contains("You feel around only as the turn ends, so a fish can slip past")
   })
 }
 

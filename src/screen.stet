@@ -1,40 +1,12 @@
 // What the player is shown during a duel. Like the computer, it's given only reports.
-import ./fish { Fish, Move, Obstacle, Stroke }
-import ./grid { Cell, cell_count, cell_name }
+import ./fish { Fish }
+import ./grid { Cell, cell_name }
 import ./picture { beside, dark_tile, draw, rock_tile, water_tile }
 import ./pool { has_path }
-import ./ripples { Feeling, Strength, beats_per_turn, may_have_begun_at, strength }
+import ./ripples { Feeling, beats_per_turn, may_have_begun_at }
 import ./senses { Chart, Report, Sighting, has_learned, is_carried_over }
 
 const ripples_listed = 5
-
-pub const help = """
-  You and another blind fish hunt each other's tails. Swim at its tail to win.
-  You both move at once. Type a move, and press Enter:
-
-    nn ee ss ww   hard stroke   2 cells, loud    feels 1 cell around you
-    n  e  s  w    soft stroke   1 cell, quiet    feels 2 cells
-    g             glide         1 cell, silent   feels 2 cells
-    x             keep still    silent           feels only ripples
-
-  You feel around only as the turn ends, so a fish can slip past unfelt.
-  A hard stroke gives you two glides, and a soft stroke gives one.
-  Each stroke sends a ripple from where you began it. It spreads 3 cells a turn,
-  going around rock, so it tells where a fish was, and not where it is.
-  You feel the side that it arrives on, and rock can bend it from any other.
-  Only in open water is "north" straight up your column, and "north-east"
-  anywhere up and right.
-
-    @o you, and your tail   Xx the other fish   ██ rock   ·  water   ░░ unknown
-
-  A ? marks each cell where the latest ripple may have begun, going by the rock
-  that you've felt. The other fish may have swum on since.
-  Rock that you haven't felt can make every mark wrong.
-
-  Words work too, as in "hard north". There are also "help" and "quit".
-  Start with --first-to N, from 1 to 9, for a match in one pool. A tag scores a
-  point, both fish keep their charts between duels, and replays come at the end.
-  """
 
 const no_fit_warning = "No cell fits the last ripple. Rock that you haven't felt was in its way."
 
@@ -165,50 +137,4 @@ fn Logbook.panel(self) -> List<Text> {
   }
 
   lines
-}
-
-// What happened in a turn, in words.
-pub fn narrate(report: Report) -> List<Text> {
-  var lines: List<Text> = [describe_move(report)]
-  if report.obstacle is some(obstacle) { lines[0].add(" {obstacle_text(obstacle)}") }
-  for feeling in report.feelings {
-    lines.push(
-      "A {feeling.strength.name} ripple from the {feeling.from.text}: {causes(feeling.strength)}."
-    )
-  }
-
-  if report.surroundings.other is some(other) {
-    lines.push(
-      "You feel the other fish! Its head is at {cell_name(other.head)}, and its tail at {cell_name(other.tail)}."
-    )
-  }
-
-  lines
-}
-
-fn describe_move(report: Report) -> Text {
-  match report.move {
-    :stroke(stroke, way) => "You make a {stroke.name} stroke {way.name}."
-    :glide if report.surroundings.water.is_empty() => "With no speed to glide on, you lie still."
-    :glide => "You glide {report.fish.heading.name}."
-    :still => "You keep still."
-  }
-}
-
-table obstacle_text(obstacle: Obstacle) -> Str {
-  :rock => "Rock stops you."
-  :head => "You bump into the other fish."
-  :tail => "You nip a tail!"
-}
-
-// The strokes that a ripple of this strength may have come from.
-fn causes(felt: Strength) -> Text {
-  [Stroke.soft, :hard].filter_map(stroke => cause(stroke, felt)).join(", or ")
-}
-
-fn cause(stroke: Stroke, felt: Strength) -> Text? {
-  distances =
-    List.filled_by(cell_count, at => at + 1).filter(distance => strength(stroke, distance) == felt)
-  (nearest, farthest) = (try distances.first(), try distances.last())
-  "{stroke.name} {nearest}{if farthest == cell_count { "+" } else { "-{farthest}" }} cells off"
 }

@@ -1,34 +1,19 @@
 import ./cave { Cave, Seed }
-import ./duel { Duel }
-import ./grid { Direction, open_distance }
+import ./fish { Move, Stroke }
+import ./grid { cell_count, open_distance }
 import ./helpers {
-  at, model_side, model_strength, plain_distances, pool_with_rocks, random_turns, still_report,
+  at, duel_between, model_side, model_strength, plain_distances, random_turns, still_report,
   tile_in,
 }
 import ./pool { Pool }
-import ./ripples { Bearing }
+import ./ripples { Bearing, Strength }
 import ./senses { Surroundings }
 
-test causes {
-  :violent => "hard 1-3 cells off"
-  :strong  => "hard 4-6 cells off"
-  :clear   => "soft 1-3 cells off, or hard 7-9 cells off"
-  :weak    => "soft 4-6 cells off, or hard 10-12 cells off"
-  :faint   => "soft 7+ cells off, or hard 13+ cells off"
-}
-
 const player = Fish { head: at("B2"), heading: :east }
-
-fn new_duel() -> Duel {
-  Duel(Cave {
-    pool: pool_with_rocks("C3 H1"),
-    player,
-    computer: Fish { head: at("F2"), heading: :west },
-  })
-}
+const computer = Fish { head: at("F2"), heading: :west }
 
 test "the picture has only what the fish has felt, and the other fish only while it's felt" {
-  var duel = new_duel(), logbook = Logbook(player)
+  var duel = duel_between(player, computer, "C3 H1"), logbook = Logbook(player)
   logbook.learn(duel.play(:stroke(:soft, :east), :stroke(:soft, :west)).player)
   expect logbook.picture().first_items(7).join("\n") == """
        A B C D E F G H I J K L M N O
@@ -42,18 +27,6 @@ test "the picture has only what the fish has felt, and the other fish only while
 
   logbook.learn(duel.play(:still, :still).player)
   expect logbook.picture()[3].starts_with("2 │· o @ · · · ░░")
-}
-
-test "each kind of move is put in words" {
-  var duel = new_duel()
-  expect narrate(duel.play(:glide, :still).player) == ["With no speed to glide on, you lie still."]
-  expect narrate(duel.play(:stroke(:hard, :north), :still).player)
-    == ["You make a hard stroke north. Rock stops you."]
-  expect narrate(duel.play(:stroke(:soft, :east), :still).player)
-    == ["You make a soft stroke east."]
-  expect narrate(duel.play(:glide, :stroke(:hard, :south)).player)
-    == ["You glide east.", "A violent ripple from the south-east: hard 1-3 cells off."]
-  expect narrate(duel.play(:still, :still).player) == ["You keep still."]
 }
 
 // A move's range by README.md's table, and the steps to each cell of water within it.
@@ -156,24 +129,6 @@ test "in random duels in one pool, the picture has all that the fish has felt, a
   }
 }
 
-test "a bump and a tag are put in words, with where the other fish lies" {
-  var duel = new_duel()
-  sighting = "You feel the other fish! Its head is at F2, and its tail at G2."
-  _ = duel.play(:stroke(:hard, :east), :still)
-  expect narrate(duel.play(:stroke(:hard, :east), :still).player)
-    == ["You make a hard stroke east. You bump into the other fish.", sighting]
-  for way in [Direction.south, :east, :east] { _ = duel.play(:stroke(:soft, way), :still) }
-  expect narrate(duel.play(:stroke(:soft, :north), :still).player)
-    == ["You make a soft stroke north. You nip a tail!", sighting]
-}
-
-test "each ripple of a turn is told, with its own side" {
-  feelings = Bearing.all.map(from => Feeling { at: at("B2"), from, strength: :strong })
-  sides = "north north-east east south-east south south-west west north-west".words()
-  expect narrate(still_report(player, feelings))[1..]
-    == sides.map(side => "A strong ripple from the {side}: hard 4-6 cells off.")
-}
-
 test "the panel has the latest five ripples and the last sighting, as they were felt" {
   var logbook = Logbook(player)
   logbook.learn(still_report(player, [], Sighting { head: at("C2"), tail: at("D2") }))
@@ -196,40 +151,6 @@ test "the panel has the latest five ripples and the last sighting, as they were 
        4  C1  weak     east
        4  C1  faint    south
     """
-}
-
-test "the help doesn't promise that a ripple from the north began to the north" {
-  // The computer is south-east of the player, behind a wall that's only open at its north end.
-  var duel = Duel(Cave {
-    pool: pool_with_rocks("C2 C3 C4 C5 C6 C7 C8 C9"),
-    player,
-    computer: Fish { head: at("D3"), heading: :north },
-  })
-
-  _ = duel.play(:still, :stroke(:soft, :east))
-  expect duel.play(:still, :still).player.feelings.map(feeling => feeling.from) == [Bearing.north]
-  expect help.lines().all(line => not line.contains("straight up") or line.contains("open water"))
-}
-
-// How many cells the help's table says that a move feels.
-fn promised_range(move: Move) -> Int {
-  name = if move is :stroke(stroke, _) { "{stroke.name} stroke" } else { "glide" }
-  row = help.lines().first_where(line => line.contains("  {name}  ")) else panic("it has a row")
-  row.cut_text("feels ").1?.words().first()?.to_int() else panic("a row has a range")
-}
-
-// The fish start close together, so that they often pass each other.
-test "the player feels the other fish whenever the help says that it will" (seed: Seed) {
-  cave = Cave { pool: Pool {}, player, computer: Fish { head: at("E3"), heading: :west } }
-  beats_felt = if help.contains("only as the turn ends") { 1 } else { 3 }
-  for turn in random_turns(cave, seed, 10) {
-    if turn.player.surroundings.water.is_empty() { continue }
-    for beat in turn.beats.last_items(beats_felt) {
-      (head, other) = (beat.player.head, beat.computer)
-      gap = min(open_distance(head, other.head), open_distance(head, other.tail()))
-      expect gap > promised_range(turn.player.move) or turn.player.surroundings.other is not none
-    }
-  }
 }
 
 fn marked_cells(logbook: Logbook) -> Text { (logbook.marks() else []).map(cell_name).join(" ") }
@@ -271,11 +192,7 @@ test "any ripple gets marks or a warning, until the other fish is felt" {
 
 test "rock moves the marks only once it's been felt" {
   var logbook = Logbook(player)
-  var duel = Duel(Cave {
-    pool: pool_with_rocks("E2"),
-    player,
-    computer: Fish { head: at("F2"), heading: :west },
-  })
+  var duel = duel_between(player, computer, "E2")
 
   // The rock bends F2's ripple, so that it's felt from the north-east.
   for move in [Move.stroke(:hard, :south), :still] { logbook.learn(duel.play(:still, move).player) }
@@ -283,12 +200,6 @@ test "rock moves the marks only once it's been felt" {
 
   logbook.learn(duel.play(:stroke(:soft, :east), :still).player)
   expect marked_cells(logbook) == "E1 F1 G1 F2"
-}
-
-test "the help says what a mark means, within 80 columns" {
-  expect help.contains("? marks each cell where the latest ripple may have begun")
-  expect help.contains("may have swum on since")
-  expect help.lines().all(line => line.char_count() <= 80)
 }
 
 test "with all the rock on the chart, the cell where a ripple began is always marked" (seed: Seed) {
