@@ -8,10 +8,11 @@ import ./duel { Ending }
 import ./fish { Move }
 import ./game { Game }
 import ./help { help }
+import ./logbook { Logbook }
 import ./matches { Match, Target }
 import ./narration { narrate }
 import ./replay { Replay }
-import ./screen { Logbook }
+import ./screen
 
 // Hunt another blind cave fish's tail, by the ripples that it makes.
 data Options {
@@ -64,8 +65,8 @@ fn play_match(seed: Seed, first_to: Target) {
 // Plays until there's a tag or the player leaves. `heading` goes directly above each picture.
 fn play_duel(edit game: Game, edit logbook: Logbook, heading: [Text]) {
   while game.ending() is none {
-    print_block(heading + logbook.picture())
-    move = ask_for_move(logbook.prompt()) else break
+    print_block(heading + screen.picture(logbook))
+    move = ask_for_move(screen.prompt(logbook)) else break
     report = game.play(move)
     logbook.learn(report)
     print_block(narrate(report))

@@ -118,7 +118,7 @@ fn Transcript.add_duel(
   var turn = 0
   while game.ending() is none {
     turn += 1
-    @output.add("{block(heading + logbook.picture())}{logbook.prompt()}\n")
+    @output.add("{block(heading + screen.picture(logbook))}{screen.prompt(logbook)}\n")
     move = moves.get(turn - 1) else break
     @input.add(line_for(move))
     _ = game.play(move)

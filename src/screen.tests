@@ -1,33 +1,18 @@
 import ./cave { Cave, Seed }
-import ./fish { Move, Stroke }
-import ./grid { cell_count, open_distance }
+import ./fish { Fish, Move, Stroke }
+import ./grid { open_distance }
 import ./helpers {
   at, duel_between, model_side, model_strength, plain_distances, random_turns, still_report,
   tile_in,
 }
 import ./pool { Pool }
-import ./ripples { Bearing, Strength }
-import ./senses { Surroundings }
+import ./ripples { Bearing, Feeling, Strength }
+import ./senses { Report, Sighting }
 
 const player = Fish { head: at("B2"), heading: :east }
 const computer = Fish { head: at("F2"), heading: :west }
 
-test "the picture has only what the fish has felt, and the other fish only while it's felt" {
-  var duel = duel_between(player, computer, "C3 H1"), logbook = Logbook(player)
-  logbook.learn(duel.play(:stroke(:soft, :east), :stroke(:soft, :west)).player)
-  expect logbook.picture().first_items(7).join("\n") == """
-       A B C D E F G H I J K L M N O
-      ┌──────────────────────────────┐  You're at C2, facing east.
-    1 │░░· · · ░░░░░░░░░░░░░░░░░░░░░░│  You have 1 glide left.
-    2 │· o @ · X x ░░░░░░░░░░░░░░░░░░│  You felt it at E2 in turn 1.
-    3 │░░· ██· ░░░░░░░░░░░░░░░░░░░░░░│
-    4 │░░░░░░░░░░░░░░░░░░░░░░░░░░░░░░│  Turn  At  Ripple   From
-    5 │░░░░░░░░░░░░░░░░░░░░░░░░░░░░░░│     1  C2  clear    east
-    """
-
-  logbook.learn(duel.play(:still, :still).player)
-  expect logbook.picture()[3].starts_with("2 │· o @ · · · ░░")
-}
+// --- Helpers: a model of the picture
 
 // A move's range by README.md's table, and the steps to each cell of water within it.
 fn model_water(pool: Pool, before: Fish, report: Report) -> (Int, Map<Int, Int>) {
@@ -52,6 +37,10 @@ fn may_have_begun(pool: Pool, origin: Int, turn: Int, ripple: Feeling) -> Bool {
     and Stroke.all.any(stroke => model_strength(stroke, steps) == ripple.strength)
 }
 
+fn own_tiles(fish: Fish) -> Map<Int, Text> {
+  Map.of_pairs([(Int(fish.head), "@ "), (fish.tail(), "o ")])
+}
+
 // `fish_tiles` has the cells where a fish is drawn. `ripple` is the one that should be marked, with
 // the turn in which it was felt.
 fn check_picture(
@@ -61,7 +50,7 @@ fn check_picture(
   fish_tiles: Map<Int, Text>,
   ripple: (Int, Feeling)?,
 ) {
-  picture = logbook.picture()
+  lines = picture(logbook)
   var charted = Pool {}
   for cell in known { charted.is_water[cell] = pool.is_water[cell] }
   var has_a_mark = false
@@ -69,18 +58,14 @@ fn check_picture(
     terrain = if not known.has(cell) { "░░" } else if is_water { "· " } else { "██" }
     is_marked = ripple is some((turn, felt)) and may_have_begun(charted, cell, turn, felt)
     tile = if is_marked { "?{terrain.char_list()[1]}" } else { terrain }
-    expect tile_in(picture, cell) == (fish_tiles.get(cell) else tile)
+    expect tile_in(lines, cell) == (fish_tiles.get(cell) else tile)
     if is_marked { has_a_mark = true }
   }
 
   // A ripple to mark always gets either a mark, which a fish may cover, or a line that says why
   // not.
   warning = "No cell fits the last ripple. Rock that you haven't felt was in its way."
-  expect picture[12..].join("\n") == if ripple is none or has_a_mark { "" } else { warning }
-}
-
-fn own_tiles(fish: Fish) -> Map<Int, Text> {
-  Map.of_pairs([(Int(fish.head), "@ "), (fish.tail(), "o ")])
+  expect lines[12..].join("\n") == if ripple is none or has_a_mark { "" } else { warning }
 }
 
 // Checks each picture of a random duel against `known`, the cells that the fish has felt.
@@ -113,6 +98,25 @@ fn check_random_duel(cave: Cave, seed: Seed, edit logbook: Logbook, edit known: 
   }
 }
 
+// --- The picture and its marks
+
+test "the picture has only what the fish has felt, and the other fish only while it's felt" {
+  var duel = duel_between(player, computer, "C3 H1"), logbook = Logbook(player)
+  logbook.learn(duel.play(:stroke(:soft, :east), :stroke(:soft, :west)).player)
+  expect picture(logbook).first_items(7).join("\n") == """
+       A B C D E F G H I J K L M N O
+      ┌──────────────────────────────┐  You're at C2, facing east.
+    1 │░░· · · ░░░░░░░░░░░░░░░░░░░░░░│  You have 1 glide left.
+    2 │· o @ · X x ░░░░░░░░░░░░░░░░░░│  You felt it at E2 in turn 1.
+    3 │░░· ██· ░░░░░░░░░░░░░░░░░░░░░░│
+    4 │░░░░░░░░░░░░░░░░░░░░░░░░░░░░░░│  Turn  At  Ripple   From
+    5 │░░░░░░░░░░░░░░░░░░░░░░░░░░░░░░│     1  C2  clear    east
+    """
+
+  logbook.learn(duel.play(:still, :still).player)
+  expect picture(logbook)[3].starts_with("2 │· o @ · · · ░░")
+}
+
 test "in random duels in one pool, the picture has all that the fish has felt, and no more" (
   seed: Seed,
 ) {
@@ -123,52 +127,9 @@ test "in random duels in one pool, the picture has all that the fish has felt, a
   for number in 2..=3 {
     cave = Cave.for_duel(first.pool, seed, number)
     logbook = logbook.next(cave.player)
-    expect logbook.panel() == Logbook(cave.player).panel()
-    expect logbook.prompt().starts_with("Turn 1.")
+    expect panel(logbook) == panel(Logbook(cave.player))
+    expect prompt(logbook).starts_with("Turn 1.")
     check_random_duel(cave, seed +% u64(number), edit logbook, edit known)
-  }
-}
-
-test "the panel has the latest five ripples and the last sighting, as they were felt" {
-  var logbook = Logbook(player)
-  logbook.learn(still_report(player, [], Sighting { head: at("C2"), tail: at("D2") }))
-  for cell in ["A1", "B1", "C1"] {
-    logbook.learn(still_report(player, [
-      Feeling { at: at(cell), from: :east, strength: :weak },
-      Feeling { at: at(cell), from: :south, strength: :faint },
-    ]))
-  }
-
-  expect logbook.panel()[1..].join("\n") == """
-    You're at B2, facing east.
-    You're at rest.
-    You felt it at C2 in turn 1.
-
-    Turn  At  Ripple   From
-       2  A1  faint    south
-       3  B1  weak     east
-       3  B1  faint    south
-       4  C1  weak     east
-       4  C1  faint    south
-    """
-}
-
-fn marked_cells(logbook: Logbook) -> Text { (logbook.marks() else []).map(cell_name).join(" ") }
-
-test "a sighting in a ripple's turn, or since, clears the marks until a later turn's ripple" {
-  ripple = Feeling { at: at("B2"), from: :east, strength: :strong }
-  other = Sighting { head: at("B3"), tail: at("B4") }
-  var logbook = Logbook(player)
-  for (report, marked) in [
-    (still_report(player, [ripple], other), ""),
-    (still_report(player), ""),
-    (still_report(player, [ripple]), "F2 G2 H2"),
-    (still_report(player), "F2 G2 H2"),
-    (still_report(player, [], other), ""),
-    (still_report(player, [ripple]), "F2 G2 H2"),
-  ] {
-    logbook.learn(report)
-    expect marked_cells(logbook) == marked
   }
 }
 
@@ -190,36 +151,28 @@ test "any ripple gets marks or a warning, until the other fish is felt" {
   check_picture(logbook, Pool {}, known, tiles, none)
 }
 
-test "rock moves the marks only once it's been felt" {
+// --- The panel
+
+test "the panel has the latest five ripples and the last sighting, as they were felt" {
   var logbook = Logbook(player)
-  var duel = duel_between(player, computer, "E2")
-
-  // The rock bends F2's ripple, so that it's felt from the north-east.
-  for move in [Move.stroke(:hard, :south), :still] { logbook.learn(duel.play(:still, move).player) }
-  expect marked_cells(logbook) == "E1 F1 G1"
-
-  logbook.learn(duel.play(:stroke(:soft, :east), :still).player)
-  expect marked_cells(logbook) == "E1 F1 G1 F2"
-}
-
-test "with all the rock on the chart, the cell where a ripple began is always marked" (seed: Seed) {
-  set_time_limit(120s)
-  cave = Cave(seed)
-  rock = List.filled_by(cell_count, cell => Cell(cell)).filter(cell => not cave.pool.is_water[cell])
-  var logbook = Logbook(cave.player)
-  logbook.chart.learn(Report {
-    ..still_report(player),
-    surroundings: Surroundings { water: [], rock, other: none },
-  })
-
-  // Strokes are felt in the order that they were made.
-  var head = cave.computer.head, origins = List<Cell>()
-  for turn in random_turns(cave, seed, 12) {
-    if turn.computer.move is :stroke(_, _) { origins.push(head) }
-    head = turn.computer.fish.head
-    logbook.learn(turn.player)
-    if not turn.player.feelings.is_empty() and turn.player.surroundings.other is none {
-      expect logbook.marks() is some(cells) and cells.has(origins[logbook.ripples.size - 1])
-    }
+  logbook.learn(still_report(player, [], Sighting { head: at("C2"), tail: at("D2") }))
+  for cell in ["A1", "B1", "C1"] {
+    logbook.learn(still_report(player, [
+      Feeling { at: at(cell), from: :east, strength: :weak },
+      Feeling { at: at(cell), from: :south, strength: :faint },
+    ]))
   }
+
+  expect panel(logbook)[1..].join("\n") == """
+    You're at B2, facing east.
+    You're at rest.
+    You felt it at C2 in turn 1.
+
+    Turn  At  Ripple   From
+       2  A1  faint    south
+       3  B1  weak     east
+       3  B1  faint    south
+       4  C1  weak     east
+       4  C1  faint    south
+    """
 }
