@@ -5,6 +5,13 @@ import ./grid { Cell, column_letter, height, width }
 pub const rock_tile = "██"
 pub const water_tile = "· "
 pub const dark_tile = "░░"
+pub const marked_water_tile = "? "
+pub const marked_dark_tile = "?░"
+pub const crest_tile = "~~"
+pub const player_head_tile = "@ "
+pub const player_tail_tile = "o "
+pub const computer_head_tile = "X "
+pub const computer_tail_tile = "x "
 
 // The pool with its columns and rows labelled. Every line has the same width.
 pub fn draw(tile: fn(Cell) -> Text) -> List<Text> {

@@ -5,7 +5,10 @@ import ./fish { Fish, Move }
 import ./game { PlayedTurn }
 import ./grid { Cell, Direction, cell_name, neighbor }
 import ./near_misses { NearMiss, Who, near_misses, report_of }
-import ./picture { beside, draw, rock_tile, water_tile }
+import ./picture {
+  beside, computer_head_tile, computer_tail_tile, crest_tile, draw, player_head_tile,
+  player_tail_tile, rock_tile, water_tile,
+}
 
 pub data Replay { cave: Cave, history: List<PlayedTurn> }
 
@@ -139,18 +142,18 @@ fn move_name(move: Move) -> Text {
 
 fn Replay.true_tile(self, played: PlayedTurn, cell: Cell) -> Text {
   (player, computer) = (played.turn.player.fish, played.turn.computer.fish)
-  if cell == player.head { return "@ " }
-  if cell == player.tail() { return "o " }
-  if cell == computer.head { return "X " }
-  if cell == computer.tail() { return "x " }
+  if cell == player.head { return player_head_tile }
+  if cell == player.tail() { return player_tail_tile }
+  if cell == computer.head { return computer_head_tile }
+  if cell == computer.tail() { return computer_tail_tile }
   if not @cave.pool.is_water[cell] { return rock_tile }
-  if played.crests.has(cell) { "~~" } else { water_tile }
+  if played.crests.has(cell) { crest_tile } else { water_tile }
 }
 
 // The rocks are left out, since the computer may well suspect a cell that it doesn't know is rock.
 fn map_tile(played: PlayedTurn, cell: Cell) -> Text {
-  if cell == played.turn.computer.fish.head { return "X " }
-  if cell == played.turn.computer.fish.tail() { return "x " }
+  if cell == played.turn.computer.fish.head { return computer_head_tile }
+  if cell == played.turn.computer.fish.tail() { return computer_tail_tile }
   shade(played.map[cell])
 }
 

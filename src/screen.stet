@@ -1,7 +1,10 @@
 // What the player is shown before each move. It's all drawn from the logbook.
 import ./grid { Cell, cell_name }
 import ./logbook { Logbook, LoggedRipple }
-import ./picture { beside, dark_tile, draw, rock_tile, water_tile }
+import ./picture {
+  beside, computer_head_tile, computer_tail_tile, dark_tile, draw, marked_dark_tile,
+  marked_water_tile, player_head_tile, player_tail_tile, rock_tile, water_tile,
+}
 
 const ripples_listed = 5
 
@@ -22,16 +25,16 @@ pub fn prompt(logbook: Logbook) -> Text {
 }
 
 fn tile(logbook: Logbook, cell: Cell, is_marked: Bool) -> Text {
-  if cell == logbook.fish.head { return "@ " }
-  if cell == logbook.fish.tail() { return "o " }
+  if cell == logbook.fish.head { return player_head_tile }
+  if cell == logbook.fish.tail() { return player_tail_tile }
   if logbook.last_sighting is some(sighting) and sighting.turn == logbook.turns {
-    if cell == sighting.other.head { return "X " }
-    if cell == sighting.other.tail { return "x " }
+    if cell == sighting.other.head { return computer_head_tile }
+    if cell == sighting.other.tail { return computer_tail_tile }
   }
 
   match logbook.chart.terrain[cell] {
-    :unknown => if is_marked { "?░" } else { dark_tile }
-    :water => if is_marked { "? " } else { water_tile }
+    :unknown => if is_marked { marked_dark_tile } else { dark_tile }
+    :water => if is_marked { marked_water_tile } else { water_tile }
     :rock => rock_tile
   }
 }
