@@ -8,9 +8,18 @@ import ./senses { Report, feel_around, has_fish_in_reach, has_terrain_in_reach, 
 
 part turn_rules, proofs/duel
 
+pub type Who = player | computer
+
 pub type Ending = player_tags | computer_tags | both_tag
 
 pub data Positions { player: Fish, computer: Fish }
+
+pub fn Positions.fish_of(self, who: Who) -> Fish {
+  match who {
+    :player => @player
+    :computer => @computer
+  }
+}
 
 pub table ending_of(player_tags: Bool, computer_tags: Bool) -> Ending? {
   true  | true  => :both_tag
@@ -21,6 +30,13 @@ pub table ending_of(player_tags: Bool, computer_tags: Bool) -> Ending? {
 
 // `beats` has where the fish were after each beat. A tag cuts the turn short.
 pub data Turn { player: Report, computer: Report, beats: List<Positions>, ending: Ending? }
+
+pub fn Turn.report_of(self, who: Who) -> Report {
+  match who {
+    :player => @player
+    :computer => @computer
+  }
+}
 
 // One fish, and the other's ripples that it has yet to feel.
 pub type Side { pub readonly fish: Fish, pub readonly inbound: Inbound }

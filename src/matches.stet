@@ -1,7 +1,6 @@
 // The score of a match, which is several duels in one pool.
-import ./duel { Ending }
+import ./duel { Ending, Who }
 import ./game { Game }
-import ./near_misses { Who }
 import ./replay { Replay }
 
 // The points that win a match.

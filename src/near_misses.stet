@@ -1,24 +1,14 @@
 // The moments when one fish's head came close to the other's tail, and didn't tag it.
-import ./duel { Positions, Turn }
+import ./duel { Positions, Turn, Who }
 import ./fish { Fish }
 import ./grid { Cell }
 import ./pool { Pool, has_path, is_shortest }
-import ./senses { Report }
 
 // In cells of water, so that two fish with a wall between them don't count.
 const near_distance = 2
 
-pub type Who = player | computer
-
 // `turn` is an index, and `head` and `tail` are where they were at their closest in that turn.
 pub data NearMiss { turn: Size, hunter: Who, head: Cell, tail: Cell, gap: Size }
-
-pub fn report_of(turn: Turn, who: Who) -> Report {
-  match who {
-    :player => turn.player
-    :computer => turn.computer
-  }
-}
 
 // The hunter's head, and the other fish's tail.
 fn head_and_tail(beat: Positions, hunter: Who) -> (Cell, Cell) {
@@ -28,7 +18,8 @@ fn head_and_tail(beat: Positions, hunter: Who) -> (Cell, Cell) {
   }
 }
 
-// The specs don't use the two helpers above, so that a slip in one of those can't pass as right.
+// The specs don't use `head_and_tail` or `Turn.report_of`, so that a slip there can't pass as
+// right.
 spec fn hunter_and_prey(beat: Positions, hunter: Who) -> (Fish, Fish) {
   if hunter is :player { (beat.player, beat.computer) } else { (beat.computer, beat.player) }
 }
@@ -92,7 +83,7 @@ fn closest(pool: Pool, at: Size, turn: Turn, hunter: Who) -> NearMiss? {
     miss.turn == at and miss.hunter == hunter and is_at_its_closest(pool, turn, miss)
   }
 
-  if report_of(turn, hunter).obstacle == :tail { return none }
+  if turn.report_of(hunter).obstacle == :tail { return none }
   var best: NearMiss? = none
   for beat in turn.beats {
     (head, tail) = head_and_tail(beat, hunter)

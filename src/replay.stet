@@ -1,10 +1,10 @@
 // The whole truth about a duel, once it's over.
 import ./cave { Cave }
-import ./duel { Ending, Positions, Turn }
-import ./fish { Fish, Move }
+import ./duel { Ending, Positions, Turn, Who }
+import ./fish { Move }
 import ./game { PlayedTurn }
 import ./grid { Cell, Direction, cell_name, neighbor }
-import ./near_misses { NearMiss, Who, near_misses, report_of }
+import ./near_misses { NearMiss, near_misses }
 import ./picture {
   beside, computer_head_tile, computer_tail_tile, crest_tile, draw, player_head_tile,
   player_tail_tile, rock_tile, water_tile,
@@ -35,23 +35,16 @@ fn Replay.misses(self) -> List<NearMiss> {
 
 fn describe_miss(turn: Turn, miss: NearMiss) -> Text {
   (subject, owner) = if miss.hunter is :player { ("you", "its") } else { ("it", "your") }
-  has_noticed = report_of(turn, miss.hunter).surroundings.other is not none
+  has_noticed = turn.report_of(miss.hunter).surroundings.other is not none
   ending = if has_noticed { "." } else { ", without feeling it." }
   "{subject} came within {Int(miss.gap).with_noun("cell", "cells")} of {owner} tail at {cell_name(miss.tail)}{ending}"
-}
-
-fn fish_of(positions: Positions, who: Who) -> Fish {
-  match who {
-    :player => positions.player
-    :computer => positions.computer
-  }
 }
 
 // Where a fish's head was at the start, and after each beat.
 fn Replay.track_of(self, who: Who) -> List<Cell> {
   start = Positions { player: @cave.player, computer: @cave.computer }
   beats = [start] + @history.flat_map(played => played.turn.beats)
-  beats.map(positions => fish_of(positions, who).head)
+  beats.map(positions => positions.fish_of(who).head)
 }
 
 fn Replay.path_picture(self, who: Who, misses: [NearMiss]) -> List<Text> {
@@ -124,7 +117,7 @@ pub fn Replay.frame(self, at: Size) -> List<Text> {
   }
 
   for who in Who.all {
-    if report_of(played.turn, who).obstacle is some(:tail) {
+    if played.turn.report_of(who).obstacle is some(:tail) {
       lines.push(if who is :player { "You tagged its tail." } else { "It tagged your tail." })
     }
   }

@@ -1,6 +1,6 @@
 import ./cave { Seed }
 import ./duel { Duel }
-import ./fish { Move }
+import ./fish { Fish, Move }
 import ./grid { cell_count }
 import ./helpers { at, plain_distances, pool_with_rocks, random_turns, tile_in }
 import ./pool { Pool }
