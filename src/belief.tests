@@ -1,8 +1,9 @@
 import random
-import ./cave { Cave, Seed }
+import ./cave { Cave }
 import ./duel { Duel }
 import ./grid { column, row }
 import ./helpers { at, pool_with_rocks, random_move, still_report }
+import ./seeds { Seed }
 import ./senses { feel_around }
 
 const listener = Fish { head: at("B5"), heading: :east }

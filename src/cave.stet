@@ -3,8 +3,7 @@ import random
 import ./fish { Fish }
 import ./grid { Cell, Direction, cell_count, neighbor, open_distance, opposite }
 import ./pool { Pool, has_path, is_one_body, paths_meet }
-
-pub type Seed = u64
+import ./seeds { Seed, stream_for }
 
 const rock_count = 24
 pub const min_starting_distance = 9
@@ -41,19 +40,17 @@ pub fn Cave.new(seed: Seed) -> Cave uses nothing {
 
   claim is_a_fair_start(result)
 
-  var rng = random.stream(seed, 0)
+  var rng = stream_for(:cave, seed, duel_number: 1)
   var pool = rocky_pool(edit rng)
   while has_a_pocket(pool) or has_too_long_a_path(pool) { pool = rocky_pool(edit rng) }
   Cave.in_pool(pool, edit rng)
 }
 
 // The same pool, with the fish in the places that the seed gives for a later duel of a match.
-// Duel 1 has the seed's streams 0 and 1, for its cave and the computer. Each later duel has the
-// next two, so that nothing that happened earlier can change its places.
 pub fn Cave.for_duel(pool: Pool, seed: Seed, number: Size) -> Cave uses nothing {
   claim result.pool == pool and is_a_fair_start(result)
 
-  var rng = random.stream(seed, 2 * (number - 1))
+  var rng = stream_for(:cave, seed, number)
   Cave.in_pool(pool, edit rng)
 }
 

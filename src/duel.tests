@@ -1,10 +1,11 @@
-import ./cave { Seed, resting_places }
+import ./cave { resting_places }
 import ./fish { all_moves }
 import ./grid { Direction, open_distance }
 import ./helpers {
   at, duel_between, model_side, model_strength, plain_distances, pool_with_rocks, random_turns,
 }
 import ./ripples { Strength }
+import ./seeds { Seed }
 
 test "a ripple from nine cells away is felt in the third turn, and only then" {
   var duel =

@@ -1,10 +1,11 @@
 // A duel against the computer, with the history that the replay needs.
 import random
-import ./cave { Cave, Seed, is_a_fair_start }
+import ./cave { Cave, is_a_fair_start }
 import ./duel { Duel, Ending, Turn }
 import ./fish { Move }
 import ./grid { Cell, open_distance }
 import ./hunter { Hunter }
+import ./seeds { Seed, stream_for }
 import ./senses { Report, Sighting, has_learned, is_carried_over }
 
 // How things stood after a turn: the computer's probability map of the player's head, and where
@@ -26,9 +27,12 @@ pub type Game {
 pub fn Game.new(seed: Seed) -> Game uses nothing {
   // The duel is in the seed's cave, of which the computer is told only its own place.
   claim result.cave == Cave(seed) and result.history.is_empty() and result.duel == Duel(result.cave)
-  claim identical(result.hunter, Hunter(result.cave.computer, random.stream(seed, 1)))
+  claim identical(
+    result.hunter,
+    Hunter(result.cave.computer, stream_for(:whims, seed, duel_number: 1)),
+  )
 
-  Game.in_cave(Cave(seed), random.stream(seed, 1))
+  Game.in_cave(Cave(seed), stream_for(:whims, seed, duel_number: 1))
 }
 
 pub fn Game.in_cave(cave: Cave, take whims: random.Rng) -> Game {
@@ -52,11 +56,11 @@ pub fn Game.next(self, seed: Seed, number: Size) -> Game uses nothing {
   claim is_carried_over(result.hunter.belief.chart, @hunter.belief.chart, result.cave.computer)
   claim identical(
     result.hunter,
-    Hunter(result.cave.computer, random.stream(seed, 2 * number - 1), @hunter.belief.chart),
+    Hunter(result.cave.computer, stream_for(:whims, seed, number), @hunter.belief.chart),
   )
 
   cave = Cave.for_duel(@cave.pool, seed, number)
-  hunter = Hunter(cave.computer, random.stream(seed, 2 * number - 1), @hunter.belief.chart)
+  hunter = Hunter(cave.computer, stream_for(:whims, seed, number), @hunter.belief.chart)
   Game { cave, history: [], duel: Duel(cave), hunter }
 }
 

@@ -1,9 +1,10 @@
-import ./cave { Cave, Seed }
+import ./cave { Cave }
 import ./fish { Fish, Move }
 import ./grid { open_distance }
 import ./helpers { at, duel_between, random_turns }
 import ./pool { Pool }
 import ./ripples { Bearing }
+import ./seeds { Seed }
 
 const player = Fish { head: at("B2"), heading: :east }
 

@@ -1,6 +1,6 @@
 // What the tests of several modules share.
 import random
-import ./cave { Cave, Seed }
+import ./cave { Cave }
 import ./commands
 import ./duel { Duel, Turn }
 import ./fish { Fish, Move, Stroke, all_moves }
@@ -8,6 +8,7 @@ import ./game { Game }
 import ./grid { Cell, width }
 import ./pool { Pool }
 import ./ripples { Feeling, Strength }
+import ./seeds { Seed }
 import ./senses { Report, Sighting, Surroundings }
 
 // The cell with a name such as "C4".

@@ -2,7 +2,6 @@
 import cli
 import io
 import system
-import ./cave { Seed }
 import ./commands { ReplayCommand }
 import ./duel { Ending }
 import ./fish { Move }
@@ -13,6 +12,7 @@ import ./matches { Match, Target }
 import ./narration { narrate }
 import ./replay { Replay }
 import ./screen
+import ./seeds { Seed }
 
 // Hunt another blind cave fish's tail, by the ripples that it makes.
 data Options {

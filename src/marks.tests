@@ -1,8 +1,9 @@
 // Which cells are marked. screen.tests compares the marks that are drawn with a model.
-import ./cave { Cave, Seed }
+import ./cave { Cave }
 import ./fish { Move }
 import ./grid { cell_count, cell_name }
 import ./helpers { at, duel_between, random_turns, still_report }
+import ./seeds { Seed }
 import ./senses { Surroundings }
 
 const player = Fish { head: at("B2"), heading: :east }

@@ -1,9 +1,9 @@
-import ./cave { Seed }
 import ./duel { Duel }
 import ./fish { Fish, Move }
 import ./grid { cell_count }
 import ./helpers { at, plain_distances, pool_with_rocks, random_turns, tile_in }
 import ./pool { Pool }
+import ./seeds { Seed }
 
 // The player swims east and turns south, while the computer passes on its way west and north.
 fn sample(turns: Size) -> Replay {

@@ -1,6 +1,7 @@
-import ./cave { Cave, Seed }
+import ./cave { Cave }
 import ./grid { cell_name }
 import ./helpers { at, pool_with_rocks }
+import ./seeds { Seed }
 
 // The beat on which a fish that keeps still feels one stroke, and what it feels.
 fn wait_for(pool: Pool, stroke: Stroke, origin: Str, listener: Str) -> (Int, Bearing, Strength)? {

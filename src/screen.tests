@@ -1,4 +1,4 @@
-import ./cave { Cave, Seed }
+import ./cave { Cave }
 import ./fish { Fish, Move, Stroke }
 import ./grid { open_distance }
 import ./helpers {
@@ -7,6 +7,7 @@ import ./helpers {
 }
 import ./pool { Pool }
 import ./ripples { Bearing, Feeling, Strength }
+import ./seeds { Seed }
 import ./senses { Report, Sighting }
 
 const player = Fish { head: at("B2"), heading: :east }
