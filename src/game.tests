@@ -1,14 +1,16 @@
 import ./fish { Fish }
-import ./grid { cell_name }
+import ./grid { Cell, cell_name }
 import ./helpers { Moves, Routine, at, played, pool_with_rocks, random_move, typed }
 import ./pool { Pool }
 
 test "the same seed and moves give the same duel" (seed: Seed, moves: Moves) {
   set_time_limit(120s)
-  expect played(Game(seed), moves).history == played(Game(seed), moves).history
+  expect played(Game(seed), moves).replay.history == played(Game(seed), moves).replay.history
 }
 
-test "a game is played in its seed's cave" (seed: Seed) { expect Game(seed).cave == Cave(seed) }
+test "a game is played in its seed's cave" (seed: Seed) {
+  expect Game(seed).replay.cave == Cave(seed)
+}
 
 test "until it feels a difference, the computer does the same in two different caves" {
   computer = Fish { head: at("B5"), heading: :east }
@@ -25,8 +27,13 @@ test "until it feels a difference, the computer does the same in two different c
   }
 
   whims = random.new(each(1..=3))
-  one = played(Game.in_cave(north, whims), [:still, :glide, :still, :stroke(:soft, :south)]).history
-  other = played(Game.in_cave(south, whims), [:glide, :still, :glide, :still]).history
+  one = played(Game.in_cave(north, whims), [
+    :still,
+    :glide,
+    :still,
+    :stroke(:soft, :south),
+  ]).replay.history
+  other = played(Game.in_cave(south, whims), [:glide, :still, :glide, :still]).replay.history
   expect one.map(played => played.turn.computer) == other.map(played => played.turn.computer)
   expect one.map(played => played.map) == other.map(played => played.map)
 }
@@ -43,7 +50,7 @@ fn far_apart() -> Game {
 }
 
 test "the crests are those of the player's ripples, and not the computer's" {
-  history = played(far_apart(), [:still, :stroke(:soft, :south), :glide]).history
+  history = played(far_apart(), [:still, :stroke(:soft, :south), :glide]).replay.history
   expect history.any(played => played.turn.computer.move is :stroke(_, _))
   expect history.map(played => played.crests.map(cell_name).join(" "))
     == ["", "D1 C2 B3 A4", "G1 F2 E3 D4 C5 B6 A7"]
@@ -51,9 +58,9 @@ test "the crests are those of the player's ripples, and not the computer's" {
 
 test "a still player is told of the computer's ripples, and the computer of none" {
   var game = far_apart(), felt = 0
-  while game.ending() is none and game.history.size < 30 and felt < 2 {
+  while game.ending() is none and game.replay.history.size < 30 and felt < 2 {
     report = game.play(:still)
-    turn = game.history[game.history.size - 1].turn
+    turn = game.replay.history[game.replay.history.size - 1].turn
     expect report == turn.player and turn.computer.feelings == []
     felt += report.feelings.size
   }
@@ -83,7 +90,8 @@ test "the computer doesn't push at one cell for ever" {
 test "the next duel's places don't depend on how this one went" (seed: Seed, moves: Moves) {
   set_time_limit(120s)
   next = played(Game(seed), moves).next(seed, 2)
-  expect next.cave == Game(seed).next(seed, 2).cave and next.cave.pool == Cave(seed).pool
+  expect next.replay.cave == Game(seed).next(seed, 2).replay.cave
+    and next.replay.cave.pool == Cave(seed).pool
 }
 
 test "ripples that were on their way are gone in the next duel" {
@@ -100,16 +108,16 @@ test "the computer keeps just what it has felt, and gives no chance to rock that
 ) {
   set_time_limit(120s)
   var game = Game(seed), rng = random.new(seed), felt = Set<Cell>()
-  pool = game.cave.pool
+  pool = game.replay.cave.pool
   for number in 2..=5 {
-    felt.extend([game.cave.computer.head, game.cave.computer.tail()])
+    felt.extend([game.replay.cave.computer.head, game.replay.cave.computer.tail()])
     for cell, terrain in game.hunter.belief.chart.terrain {
       expect terrain
         == if not felt.has(cell) { :unknown } else if pool.is_water[cell] { :water } else { :rock }
     }
 
     game = played(game, List.filled_by(12, _ => random_move(edit rng)))
-    for past in game.history {
+    for past in game.replay.history {
       around = past.turn.computer.surroundings
       felt.extend(around.water + around.rock)
       if around.other is some(other) { felt.extend([other.head, other.tail]) }
@@ -125,10 +133,10 @@ test "in a long match, the computer's map never gives a chance to rock that it h
   set_time_limit(120s)
   var game = played(Game(204), typed("n n s s")), rock = Set<Cell>()
   for number in 2..=9 {
-    for past in game.history { rock.extend(past.turn.computer.surroundings.rock) }
+    for past in game.replay.history { rock.extend(past.turn.computer.surroundings.rock) }
     game = played(game.next(204, number), List.filled(100, Move.still))
     expect game.ending() == :computer_tags
-    expect game.history.all(past => rock.all(cell => past.map[cell] == 0.0))
+    expect game.replay.history.all(past => rock.all(cell => past.map[cell] == 0.0))
   }
 
   expect rock.size > 12
@@ -146,7 +154,7 @@ test "a chart from earlier duels doesn't make the computer stall" (seed: u32, ro
 }
 
 test "after keeping still, the computer's map has nothing where its own fish lies" {
-  last = played(Game(1001), typed("w w n ee ee ee ee ee ee")).history[8]
+  last = played(Game(1001), typed("w w n ee ee ee ee ee ee")).replay.history[8]
   Report { move, fish, .. } = last.turn.computer
   expect move == :still and fish.head == at("I7") and fish.tail() == at("I6")
   expect last.map[at("I6")] == 0.0 and last.map[at("I7")] == 0.0

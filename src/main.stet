@@ -35,9 +35,9 @@ fn play(seed: Seed, first_to: Target?) uses Console, Stdin {
 }
 
 fn play_single_duel(seed: Seed) {
-  var game = Game(seed), logbook = Logbook(game.cave.player)
+  var game = Game(seed), logbook = Logbook(game.replay.cave.player)
   play_duel(edit game, edit logbook, heading: [])
-  show(Replay { cave: game.cave, history: game.history })
+  show(game.replay)
 }
 
 fn play_match(seed: Seed, first_to: Target) {
@@ -45,13 +45,13 @@ fn play_match(seed: Seed, first_to: Target) {
   claim before show(_) { last Match.is_over returned true }
   claim before play_duel(_, _, _) { show never called }
 
-  var contest = Match(first_to), game = Game(seed), logbook = Logbook(game.cave.player)
+  var contest = Match(first_to), game = Game(seed), logbook = Logbook(game.replay.cave.player)
   loop {
     play_duel(edit game, edit logbook, heading: [contest.score_line()])
-    contest.record(game)
+    contest.record(game.replay)
     if contest.is_over() { break }
     game = game.next(seed, contest.duel_number())
-    logbook = logbook.next(game.cave.player)
+    logbook = logbook.next(game.replay.cave.player)
   }
 
   print_block([contest.verdict()])

@@ -77,8 +77,8 @@ fn replayed_turns(options: Str, words: Str) -> List<Text> {
 
 // Has a second hunter play the player's fish, and returns what it typed and how the duel ended.
 fn rehearse(seed: Seed) -> (Text, Ending?) {
-  var game = Game(seed), player = Hunter(game.cave.player, random.new(seed)), input = ""
-  while game.ending() is none and game.history.size < 25 {
+  var game = Game(seed), player = Hunter(game.replay.cave.player, random.new(seed)), input = ""
+  while game.ending() is none and game.replay.history.size < 25 {
     move = player.choose()
     player.learn(game.play(move))
     input.add(line_for(move))
@@ -122,7 +122,7 @@ fn Transcript.add_duel(
     move = moves.get(turn - 1) else break
     @input.add(line_for(move))
     _ = game.play(move)
-    report = game.history[turn - 1].turn.player
+    report = game.replay.history[turn - 1].turn.player
     logbook.learn(report)
     @output.add(block(narrate(report)))
   }
@@ -267,9 +267,9 @@ test "only the player's own reports are printed until the duel is over, and then
   moves: Moves,
 ) with scenarios {
   set_time_limit(120s)
-  var game = Game(seed), logbook = Logbook(game.cave.player), transcript = Transcript(seed)
+  var game = Game(seed), logbook = Logbook(game.replay.cave.player), transcript = Transcript(seed)
   _ = transcript.add_duel(edit game, edit logbook, moves, heading: [])
-  transcript.add_replay(Replay { cave: game.cave, history: game.history })
+  transcript.add_replay(game.replay)
   with_tool(() => expect_transcript("--seed {seed}", transcript))
 }
 
@@ -567,20 +567,20 @@ test "a match prints only the score and the player's own reports, and then the r
   turns: u8,
 ) with scenarios {
   set_time_limit(120s)
-  var game = Game(seed), logbook = Logbook(game.cave.player), transcript = Transcript(seed)
+  var game = Game(seed), logbook = Logbook(game.replay.cave.player), transcript = Transcript(seed)
   var rng = random.new(seed), yours = 0, its = 0, duels = List<Replay>(), list = List<Text>()
   moves = List.filled_by(Int(turns) % 32, _ => random_move(edit rng))
   while max(yours, its) < first_to {
     number = duels.size + 1
     if number > 1 {
       game = game.next(seed, number)
-      logbook = logbook.next(game.cave.player)
+      logbook = logbook.next(game.replay.cave.player)
     }
 
     moves_made = duels.sum(duel => duel.history.size)
     score = "Duel {number}. You {yours}, it {its}. First to {first_to}."
     turn = transcript.add_duel(edit game, edit logbook, moves[moves_made..], heading: [score])
-    duels.push(Replay { cave: game.cave, history: game.history })
+    duels.push(game.replay)
     list.push("Duel {number}: {how_it_ended(game.ending())} in turn {turn}.")
     ending = game.ending() else break
     if ending == :player_tags { yours += 1 }

@@ -1,6 +1,5 @@
 // The score of a match, which is several duels in one pool.
 import ./duel { Ending, Who }
-import ./game { Game }
 import ./replay { Replay }
 
 // The points that win a match.
@@ -24,12 +23,12 @@ pub fn Match.new(first_to: Target) -> Match {
 }
 
 // Adds a duel that has ended in a tag, or that the player has left.
-pub fn Match.record(edit self, game: Game) {
+pub fn Match.record(edit self, take duel: Replay) {
   proved require not @is_over()
-  claim identical(@duels, old @duels + [Replay { cave: game.cave, history: game.history }])
+  claim identical(@duels, old @duels + [old duel])
   claim @first_to == old @first_to
 
-  @duels.push(Replay { cave: game.cave, history: game.history })
+  @duels.push(duel)
 }
 
 // The number of the duel that comes after those that are over.

@@ -1,18 +1,21 @@
+import ./game { Game }
 import ./helpers { played, typed }
 
 // A duel that the player has won, lost, drawn or left.
-fn game_with(letter: u8) -> Game {
-  match letter {
-    'w' => played(Game(147), typed("ee w g e e"))
-    'l' => played(Game(204), typed("n n s s"))
-    'd' => played(Game(75), typed("w g ww s"))
-    else => played(Game(147), typed("ee w"))
+fn duel_with(letter: u8) -> Replay {
+  (seed, moves) = match letter {
+    'w' => (147, "ee w g e e")
+    'l' => (204, "n n s s")
+    'd' => (75, "w g ww s")
+    else => (147, "ee w")
   }
+
+  played(Game(u64(seed)), typed(moves)).replay
 }
 
 fn match_after(first_to: Target, letters: Str) -> Match {
   var contest = Match(first_to)
-  for letter in letters.bytes { contest.record(game_with(letter)) }
+  for letter in letters.bytes { contest.record(duel_with(letter)) }
   contest
 }
 

@@ -1,8 +1,7 @@
-// The whole truth about a duel, once it's over.
+// The whole truth about a duel. It's recorded turn by turn, and shown once the duel is over.
 import ./cave { Cave }
 import ./duel { Ending, Positions, Turn, Who }
 import ./fish { Move }
-import ./game { PlayedTurn }
 import ./grid { Cell, Direction, cell_name, neighbor }
 import ./near_misses { NearMiss, near_misses }
 import ./picture {
@@ -10,9 +9,13 @@ import ./picture {
   player_tail_tile, rock_tile, water_tile,
 }
 
+// How things stood after a turn: the computer's probability map of the player's head, and where
+// the player's ripples had got to.
+pub data PlayedTurn { turn: Turn, map: List<F64>, crests: List<Cell> }
+
 pub data Replay { cave: Cave, history: List<PlayedTurn> }
 
-// Returns none if the player left.
+// Returns none if there has been no tag, as when the player has left.
 pub fn Replay.ending(self) -> Ending? { @history.last()?.turn.ending }
 
 // Both paths, and the list of near misses.
