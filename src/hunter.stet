@@ -7,7 +7,7 @@ import ./grid { Cell, Direction, neighbor, open_distance }
 import ./pool { Pool }
 import ./senses { Chart, Report, Sighting, blank_chart, has_learned, reach }
 
-// What the computer cares about, on a scale where a sure tag is worth 1.
+// What the computer cares about, on a scale where winning the duel is worth 1.
 const worth_of_closeness = 0.4
 const worth_of_finding = 0.15
 const cost_of_a_hard_stroke = 0.015
@@ -41,7 +41,8 @@ const track_length = 16
 
 // Scores look one turn ahead, so they never favor a long way round. Once it has gone by them for
 // this many turns, and has this many revisits in its track, it goes for its likeliest guess.
-const patience = 6
+const turns_of_patience = 6
+const revisits_when_circling = 6
 
 type Plan = weigh_the_odds(turns: Size) | go_for(prey: Fish)
 
@@ -76,7 +77,8 @@ pub fn Hunter.learn(edit self, report: Report) {
 fn Hunter.plan_after(self, report: Report) -> Plan {
   pool = @belief.chart.open_pool()
   match @plan {
-    :weigh_the_odds(turns) if turns + 1 >= patience and @revisits() >= patience => {
+    :weigh_the_odds(turns)
+        if turns + 1 >= turns_of_patience and @revisits() >= revisits_when_circling => {
       likeliest = @belief.guesses().max_by(guess => guess.chance) else panic("there's a guess")
       :go_for(likeliest.fish)
     }
@@ -102,7 +104,7 @@ pub fn Hunter.choose(edit self) -> Move {
   }
 
   // Chance and plans can outweigh a tag's score, so a sure tag overrules a move that misses it.
-  move = @best_scoring_move()
+  move = @preferred_move()
   way = @way_to_a_sure_tag() else return move
   if @fish.begin(move).target() == neighbor(@fish.head, way) { move } else { :stroke(:soft, way) }
 }
@@ -110,29 +112,40 @@ pub fn Hunter.choose(edit self) -> Move {
 // A tag in a turn's first beat can't be dodged, and only a head beside our tail can match it.
 fn Hunter.way_to_a_sure_tag(self) -> Direction? {
   prey = try @sighting
-  if open_distance(prey.head, @fish.tail()) == 1 { return none }
+  if threatens(prey.head, @fish.tail()) { return none }
   Direction.all.first_where(way => neighbor(@fish.head, way) == prey.tail)
 }
 
-fn Hunter.best_scoring_move(edit self) -> Move {
+// Of the moves that its plan allows, the one that scores best once chance is added.
+fn Hunter.preferred_move(edit self) -> Move {
   pool = @belief.chart.open_pool()
   guesses = @belief.guesses()
+  moves = @moves_in_plan(pool)
+  scores = @with_whims(moves.map(move => @score(pool, guesses, move)), guesses)
+  moves[scores.find_max_by(score => score) else panic("there's always a move")]
+}
+
+fn Hunter.moves_in_plan(self, pool: Pool) -> List<Move> {
+  onward = if @plan is :go_for(prey) { @moves_toward(pool, prey) } else { [] }
+  if onward.is_empty() { all_moves } else { onward }
+}
+
+// Adds some chance to each score.
+fn Hunter.with_whims(edit self, take scores: List<F64>, guesses: [Guess]) -> List<F64> {
   certainty = guesses.filter(guess => guess.chance >= firm_chance).sum(guess => guess.chance)
   jitter = restlessness * certainty * F64(@revisits())
-  onward = if @plan is :go_for(prey) { @moves_toward(pool, prey) } else { [] }
-  moves = if onward.is_empty() { all_moves } else { onward }
-  var scores = moves.map(move => @score(pool, guesses, move))
   for edit score in scores { score += (score.abs() * whim + jitter) * @rng.float() }
-  moves[scores.find_max_by(score => score) else panic("there's always a move")]
+  scores
 }
 
 // The moves that shorten the way round a fish's head to its tail. A wrong guess may have no way.
 fn Hunter.moves_toward(self, pool: Pool, prey: Fish) -> List<Move> {
   blocked = pool.with_rock_at(prey.head)
   distances = blocked.distances_from(prey.tail())
-  way = distances[@fish.head] else return []
+  steps_now = distances[@fish.head] else return []
   all_moves.filter(
-    move => distances[swum(blocked, @fish.begin(move)).fish.head] is some(steps) and steps < way
+    move => distances[swum(blocked, @fish.begin(move)).fish.head] is some(steps)
+      and steps < steps_now
   )
 }
 
@@ -183,8 +196,7 @@ fn closeness(steps_to_tail: Size?) -> F64 {
 
 // How well this move closes in on a fish's tail, with that fish's head in the way like a rock.
 fn Hunter.stalking_worth(self, pool: Pool, move: Move, prey: Fish) -> F64 {
-  var blocked = pool
-  blocked.is_water[prey.head] = false
+  blocked = pool.with_rock_at(prey.head)
   head = swum(blocked, @fish.begin(move)).fish.head
   closeness(blocked.distances_from(head)[prey.tail()]) - cost_of_a_visit * @visits(head)
 }
@@ -207,12 +219,12 @@ fn outcome(pool: Pool, own_start: Swimmer, other_start: Swimmer) -> F64 {
   }
 
   worth_of_a_threat * worth_of_tags(
-    threatens(own.fish, other.fish),
-    threatens(other.fish, own.fish),
+    threatens(own.fish.head, other.fish.tail()),
+    threatens(other.fish.head, own.fish.tail()),
   ) - if own.obstacle is some(:head) { cost_of_a_bump } else { 0.0 }
 }
 
-fn threatens(fish: Fish, prey: Fish) -> Bool { open_distance(fish.head, prey.tail()) == 1 }
+fn threatens(head: Cell, tail: Cell) -> Bool { open_distance(head, tail) == 1 }
 
 table worth_of_tags(ours: Bool, theirs: Bool) -> F64 {
   true  | false => 1.0

@@ -41,7 +41,7 @@ test "it never passes up a sure tag, whatever its track and its plan" (
 
     var hunter = Hunter(computer, random.new(rng.below(1000)))
     hunter.track = List.filled(rng.below(track_length), computer.head)
-    hunter.plan = :weigh_the_odds(rng.below(patience))
+    hunter.plan = :weigh_the_odds(rng.below(turns_of_patience))
     hunter.learn(still_report(computer, other: Sighting.of_fish(player)))
 
     move = hunter.choose()
