@@ -5,7 +5,7 @@
 // is from the first stroke that isn't yet accounted for, and we go back over the last few turns to
 // find when and where that may have been.
 import ./cave { longest_path, min_starting_distance, resting_places }
-import ./fish { Fish, Move, Stroke }
+import ./fish { Fish, Move, Stroke, max_momentum }
 import ./grid { Cell, Direction, cell_count, open_distance }
 import ./pool { Distances, Pool }
 import ./ripples { Bearing, Feeling, bearings_at, beats_per_turn, strength }
@@ -24,14 +24,36 @@ const clumsiness = 0.15
 // overflow the oldest weights.
 const negligible = 1e-20
 
-const poses: List<Fish> =
-  resting_places(Pool {}).flat_map(fish => [0, 1, 2].map(momentum => Fish { ..fish, momentum }))
+// The other fish's strokes are taken to be hard as often as soft. When it makes no stroke, it's
+// likelier to glide than to keep still.
+const share_of_each_stroke = 0.5
+const share_of_glides = 0.7
+const share_of_keeping_still = 0.3
+
+// `stroke_rate` is a running average, of a high rate for each turn that brings a ripple and a low
+// one for each turn that doesn't.
+const rate_with_a_ripple = 0.9
+const rate_in_silence = 0.1
+const weight_of_this_turn = 0.15
+const weight_of_earlier_turns = 0.85
+
+const heading_count = Direction.all.size
+const momentum_count = max_momentum + 1
+
+// Every way that a fish can lie in open water, with each momentum that it can have.
+const poses: List<Fish> = resting_places(Pool {})
+  .flat_map(fish => List.filled_by(momentum_count, momentum => Fish { ..fish, momentum }))
 
 // A weight for each pose, at its `slot`.
 type Weights = List<F64>
 
-fn slot(fish: Fish) -> Int { (fish.head * 4 + Int(fish.heading)) * 3 + fish.momentum }
-fn no_weights() -> Weights { List.filled(cell_count * 4 * 3, 0.0) }
+fn slot(fish: Fish) -> Int {
+  (fish.head * heading_count + Int(fish.heading)) * momentum_count + fish.momentum
+}
+
+fn no_weights() -> Weights {
+  List.filled(cell_count * heading_count * momentum_count, 0.0)
+}
 
 fn even_weights(is_possible: fn(Fish) -> Bool) -> Weights {
   claim every fish: Fish { is_possible(fish) or result.get(slot(fish)) == 0.0 }
@@ -90,6 +112,9 @@ pub fn Belief.new(own: Fish, known: Chart = blank_chart) -> Belief {
   belief
 }
 
+// The settled weights after the last turn.
+fn Belief.last_settled(self) -> read Weights { @settled[@reports.size] }
+
 pub fn Belief.guesses(self) -> List<Guess> {
   poses
     .map(fish => Guess { fish, chance: @chances[slot(fish)] })
@@ -110,9 +135,9 @@ pub fn Belief.map(self) -> List<F64> {
 // How likely the other fish is to make this move, if its head is in this cell.
 pub fn Belief.move_chance(self, head: Cell, move: Move) -> F64 {
   match move {
-    :stroke(_, way) => @stroke_rate * 0.5 * @way_chances[head][Int(way)]
-    :glide => (1.0 - @stroke_rate) * 0.7
-    :still => (1.0 - @stroke_rate) * 0.3
+    :stroke(_, way) => @stroke_rate * share_of_each_stroke * @way_chances[head][Int(way)]
+    :glide => (1.0 - @stroke_rate) * share_of_glides
+    :still => (1.0 - @stroke_rate) * share_of_keeping_still
   }
 }
 
@@ -130,11 +155,12 @@ pub fn Belief.learn(edit self, report: Report) {
   claim every guess in @guesses() { guess.fish.is_clear_of(report.fish) }
 
   @chart.learn(report)
-  @stroke_rate = 0.85 * @stroke_rate + 0.15 * if report.feelings.is_empty() { 0.1 } else { 0.9 }
+  rate_now = if report.feelings.is_empty() { rate_in_silence } else { rate_with_a_ripple }
+  @stroke_rate = weight_of_earlier_turns * @stroke_rate + weight_of_this_turn * rate_now
   pool = @chart.open_pool()
   @way_chances = way_chances_in(pool)
 
-  @settled.push(@after_turn(pool, report, @settled[@reports.size], no_weights(), (_, _) => 0.0))
+  @settled.push(@after_coasting(pool, report, @last_settled()))
   @reports.push(report)
   if @reports.size > turns_remembered {
     @reports.remove(0)
@@ -142,7 +168,7 @@ pub fn Belief.learn(edit self, report: Report) {
   }
 
   for feeling in report.feelings {
-    invariant @reports.last() == report and leave_room_for(@settled[@reports.size], report.fish)
+    invariant @reports.last() == report and leave_room_for(@last_settled(), report.fish)
 
     @account_for(pool, feeling)
   }
@@ -154,7 +180,7 @@ pub fn Belief.learn(edit self, report: Report) {
 
 // Moves `settled` on by the stroke that made this ripple.
 fn Belief.account_for(edit self, pool: Pool, feeling: Feeling) {
-  claim if @reports.last() is some(last) { leave_room_for(@settled[@reports.size], last.fish) }
+  claim if @reports.last() is some(last) { leave_room_for(@last_settled(), last.fish) }
 
   distances = pool.distances_from(feeling.at)
   bearings = bearings_at(pool, feeling.at, distances)
@@ -175,7 +201,7 @@ fn Belief.account_for(edit self, pool: Pool, feeling: Feeling) {
 
 // Where the fish is now, allowing for strokes whose ripples are still on their way.
 fn Belief.with_unfelt_strokes(self, pool: Pool, own_head: Cell) -> Weights {
-  claim if @reports.last() is some(last) and leave_room_for(@settled[@reports.size], last.fish) {
+  claim if @reports.last() is some(last) and leave_room_for(@last_settled(), last.fish) {
     leave_room_for(result, last.fish)
   }
 
@@ -190,7 +216,12 @@ fn Belief.with_unfelt_strokes(self, pool: Pool, own_head: Cell) -> Weights {
     })
   }
 
-  added(unfelt, @settled[@reports.size])
+  added(unfelt, @last_settled())
+}
+
+// Where the fish may be after a turn in which it made no stroke, but glided or kept still.
+fn Belief.after_coasting(self, pool: Pool, report: Report, coasting: Weights) -> Weights {
+  @after_turn(pool, report, coasting, stroking: no_weights(), fit: (_, _) => 0.0)
 }
 
 // Where the fish may be after a turn in which it either coasted from `coasting`, or made a stroke
@@ -288,7 +319,7 @@ fn Belief.start_again(edit self, pool: Pool) {
     @settled.push(even_weights(fish => could_be(fish, pool, report)))
   }
 
-  @chances = @settled[@reports.size]
+  @chances = @last_settled()
 }
 
 fn Belief.normalize(edit self) {

@@ -2,8 +2,10 @@
 import ./grid { Cell, Direction, neighbor, opposite }
 import ./pool { Pool }
 
+pub const max_momentum = 2
+
 // How many turns a fish can still glide for.
-pub type Momentum = Int where 0 <= it <= 2
+pub type Momentum = Int where 0 <= it <= max_momentum
 
 // A fish is two cells long. Its tail is in the cell that its head last left.
 pub data Fish { head: Cell, heading: Direction, momentum: Momentum = 0 }
