@@ -100,6 +100,9 @@ fn add_ridge(edit pool: Pool, length: Int, edit rng: random.Rng) {
 fn is_good_for_a_chase(pool: Pool) -> Bool {
   claim if result { is_one_body(pool) }
 
+  // `has_a_pocket` would find a dead end too, but only in a finished pool, which is then drawn
+  // again. This refuses just the one ridge. So without it, seeds would give other pools than they
+  // do.
   for cell in 0..cell_count {
     exits = Direction.all.count(way => pool.water_beside(cell, way) is not none)
     if pool.is_water[cell] and exits < 2 { return false }

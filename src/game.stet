@@ -118,6 +118,8 @@ pub fn Game.play(edit self, move: Move) -> Report uses nothing {
   turn.player
 }
 
+// The next three serve only the claims of `Game.play`. A claim can't call a method that edits its
+// value, so each makes the call on a copy.
 fn after_turn(take duel: Duel, player_move: Move, computer_move: Move) -> (Duel, Turn) {
   turn = duel.play(player_move, computer_move)
   (duel, turn)
@@ -126,6 +128,7 @@ fn after_turn(take duel: Duel, player_move: Move, computer_move: Move) -> (Duel,
 fn choice_of(take hunter: Hunter) -> Move { hunter.choose() }
 
 fn after_feeling(take hunter: Hunter, report: Report) -> Hunter {
+  // The move isn't needed here, but choosing it uses up random numbers, as in the real turn.
   _ = hunter.choose()
   hunter.learn(report)
   hunter
