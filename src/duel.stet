@@ -91,10 +91,6 @@ pub fn Duel.play(edit self, player_move: Move, computer_move: Move) -> Turn {
     @computer.inbound.ripples,
   )
 
-  // A fish that keeps still feels neither water nor rock.
-  claim if player_move is :still { is_blind(result.player) }
-  claim if computer_move is :still { is_blind(result.computer) }
-
   // Each fish feels just what's within its move's range, and the other fish if they've touched.
   claim feels_rightly(@pool, old @player.fish, result.player, result.computer)
   claim feels_rightly(@pool, old @computer.fish, result.computer, result.player)

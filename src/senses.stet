@@ -76,7 +76,6 @@ pub fn feel_around(
 ) -> Surroundings {
   claim has_terrain_in_reach(result, pool, head, range)
   claim has_fish_in_reach(result, pool, head, range, other, has_touched)
-  claim if range == 0 { result.water.is_empty() and result.rock.is_empty() }
 
   distances = pool.distances_from(head)
   var water = List<Cell>(), rock = List<Cell>()

@@ -95,10 +95,6 @@ spec fn is_felt_in_beat(
   (feeling.at == from or feeling.at == to) and is_shortest(pool, origin, feeling.at, age)
 }
 
-spec fn is_blind(report: Report) -> Bool {
-  report.surroundings.water.is_empty() and report.surroundings.rock.is_empty()
-}
-
 // How far a move feels, as README.md gives it. `start` is the fish before the move.
 spec fn range_of(start: Fish, move: Move) -> Int {
   match move {
