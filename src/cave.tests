@@ -5,7 +5,8 @@ test "a seed always gives the same cave, and the next seed another" (seed: u32) 
   expect Cave(seed).pool != Cave(u64(seed) + 1).pool
 }
 
-test "a seed gives the cave that it gave in earlier versions" {
+// Players keep seeds to play again, so a change to how caves are drawn mustn't change this one.
+test "seed 2 gives this very cave" {
   expect Cave(2) == Cave {
     pool: pool_with_rocks(
       "K1 K2 M2 N2 G3 H3 A4 C4 F4 G4 H4 C5 M5 C6 H6 M6 C7 H7 B8 C8 F8 F9 J9 K9"
@@ -56,12 +57,14 @@ test "wherever a fish lies, the other can get to its tail" (seed: Seed) {
   expect has_no_hiding_place(Cave(seed).pool)
 }
 
-test "seed 110 no longer starts the player with its tail in a pocket" {
+test "a seed whose first pool has a pocket is given another" {
+  var rng = stream_for(:cave, 110, duel_number: 1)
+  expect has_a_pocket(rocky_pool(edit rng))
   expect has_no_hiding_place(Cave(110).pool)
 }
 
 test "a pocket is found, though each of its cells has two exits" {
-  // This was the pool of seed 110. A head at O8 plugs all the water to its north.
+  // A head at O8 plugs all the water to its north.
   pool = pool_with_rocks("E1 K1 L1 I2 K2 L2 G3 H3 I3 M3 I4 M4 M5 N5 L6 M6 N6 L7 M7 N7 C8 F8 G8 C9")
   expect is_good_for_a_chase(pool) and has_a_pocket(pool) and not has_no_hiding_place(pool)
 }

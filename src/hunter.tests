@@ -52,8 +52,8 @@ test "it never passes up a sure tag, whatever its track and its plan" (
   }
 }
 
-// An earlier computer pushed at the fish's head here for ever. It may take a while, since the
-// only way round takes its own tail past that head.
+// The straight way to the tail is through the fish's head, where the computer mustn't push for
+// ever. It may take a while, since the only way round takes its own tail past that head.
 test "it goes round a head that's in the way" {
   set_time_limit(120s)
   player = Fish { head: at("B2"), heading: :south }
@@ -86,7 +86,8 @@ test "it searches out a fish that never moves" {
   expect hunt(Cave(u64(seed)), seed, 100, () => Move.still) == :computer_tags
 }
 
-// In this cave, which used to be seed 95's, an earlier computer lay in a far corner for ever.
+// Rock walls the computer off from a silent fish, so nothing draws it out. It mustn't lie in a
+// corner for ever.
 test "it leaves a far corner to search" {
   set_time_limit(120s)
   cave = Cave {
