@@ -1,16 +1,49 @@
 # Tag in the Dark Pool
 
-A duel between blind cave fish, for the terminal. You and a computer fish hunt each other's tails
-in a dark pool. Swimming is the only way to feel the rocks, and every stroke sends a ripple that
-tells the other fish something. Afterwards, a replay shows both paths, the near misses, and where
-the computer thought you were.
+This is a game of hunting by feel, for one player at a terminal. You and the computer are blind cave
+fish, each after the other's tail in a dark pool. Swimming is the only way to feel the rocks, and
+every stroke sends a ripple that tells the other fish something. Afterwards, a replay shows both
+paths, the near misses, and where the computer thought you were.
+
+## Building and running
+Build it with Stet, in this folder. It needs a terminal that shows UTF-8 in 80 columns.
 
     stet build
     tmp/main               # a random pool
     tmp/main --seed 7      # the same pool each time
     tmp/main --first-to 3  # a match in one pool
 
-It reads and prints whole lines, and needs a terminal that shows UTF-8 in 80 columns.
+## A first duel
+Run `tmp/main --seed 147`, and type `ee`, `w` and `g`, one to a line. Those are a hard stroke east, a
+soft stroke west and a glide. After the third, the game prints this:
+
+    You glide west.
+    A clear ripple from the east: soft 1-3 cells off, or hard 7-9 cells off.
+
+       A B C D E F G H I J K L M N O
+      ┌──────────────────────────────┐  You're at D5, facing west.
+    1 │░░░░░░░░░░░░░░░░░░░░░░░░░░░░░░│  You're at rest.
+    2 │░░░░░░░░░░░░░░░░░░░░░░░░░░░░░░│
+    3 │░░░░░░· · ░░░░░░░░░░░░░░░░░░░░│  Turn  At  Ripple   From
+    4 │░░░░· · · · ░░░░░░░░░░░░░░░░░░│     3  D5  clear    east
+    5 │░░██· @ o ? ? ░░░░░░?░?░?░░░░░│
+    6 │░░░░· ██? ? ░░░░░░?░?░?░░░░░░░│
+    7 │░░░░░░░░? ░░░░░░?░?░?░░░░░░░░░│
+    8 │░░░░░░░░░░░░░░?░?░?░░░░░░░░░░░│
+    9 │░░░░░░░░░░░░?░?░?░░░░░░░░░░░░░│
+      └──────────────────────────────┘
+    Turn 4. Your move? (n e s w, nn ee ss ww, g, x, help)
+
+You're the `@`, and `o` is your tail. You've felt water at each `·` and rock at each `██`, and `░░`
+is unknown. The other fish may have made its stroke at any `?`. Type `e`, and you'll feel its tail
+beside you. Type `e` again, and you've won:
+
+    You make a soft stroke east. You nip a tail!
+    You feel the other fish! Its head is at F4, and its tail at F5.
+
+    TAG! You caught its tail. You win.
+
+Both paths and the near misses follow. Type `all` to replay every turn, or `quit` to leave.
 
 ## How to play
 Swim at the other fish's tail to win. You both move at once, and if you both tag, it's a draw.
@@ -47,66 +80,58 @@ rock, so exploring pays. `quit` ends the whole match.
 A replay gives the pool away, so there's none until the match is over. Then you get a list of the
 duels, and can replay any of them by typing its number.
 
-## What's proved
-- **Ripples are on time, and go only through water.** A ripple starts where its stroke began, and
-  spreads three cells a turn, unless a tag cuts the turn short. The other fish feels it just when it
-  has gone the length of the shortest water path to that fish's head.
-- **A still or gliding fish makes no ripples.** A stroke makes one, and none is lost or felt twice.
-- **The computer steers only by what it has felt.** It starts with its own place, some random
-  numbers and, in a match, its chart from the duel before. After that, it's told only what its own
-  fish does and feels.
-- **The computer never passes up a sure tag.** If it felt you in the turn just ended, your tail is
-  beside its head, and its tail isn't beside your head, it wins in the next turn, whatever you do.
-- **Its map never has the two fish sharing a cell.** At the start and after every turn, it gives no
-  chance to your head or tail being where its own head or tail is.
-- **As a turn ends, each fish feels just the water, rock and other fish in its move's range,** as the
-  table gives it, and nothing behind rock. So a fish can pass by unfelt in the middle of a turn. Two
-  fish also feel each other after a bump or a tag, and neither of those is ever made up.
-- **You're given what your own fish felt,** and your chart gains just that.
-- **The `?` cells are just those that fit your last ripple, going by your chart.** They're measured
-  from where you felt it, round the rock that you've felt, and are never on that rock. For a ripple
-  felt in turn T, none is more than 3 × T cells off. There are none before a duel's first ripple, or
-  if you've felt the other fish in that ripple's turn or since. They can miss the cell where the
-  ripple really began. They're sure to include it if your chart has all the rock, and the ripple's
-  direction, strength and turn were reported rightly, which is only tested.
-- **No fish is ever in rock,** or in the same cell as the other, and none jumps a cell. A fish that
-  tags wins, or draws if both do.
-- **The pool has nowhere to hide a tail.** Whichever cell a head blocks, the rest of the water is
-  still connected. With no fish in the way, the swim between two cells of water is at most 30 cells.
-- **Each duel starts afresh,** with no ripples on their way. The fish are in water and at rest, with
-  their heads at least 9 apart, in columns plus rows. A match keeps its pool, and a later duel's
-  starting places depend only on that pool, the seed and the duel's number.
-- **The record for the replay is true.** It has each turn as it was played, the computer's map of
-  where you might be, and where your ripples that it had yet to feel had got to.
-- **Every near miss in the record is found,** once and at its closest, and none is made up. A near
-  miss is a turn in which a fish comes within 2 cells of the other's tail, by water, and doesn't tag.
-- **Each fish carries just its chart into the next duel.** In every turn, even that of a tag, a chart
-  gains just what its fish felt. Between duels it loses nothing, and gains only the two cells where
-  the fish now lies. Your turn count, list of ripples and last sighting are cleared.
-- **The score is the count of recorded duels that each fish has won,** and the match is won exactly
-  when one count reaches N. It's over just then, or when you leave, and no duel is recorded after that.
-- **In a match, no replay is started until the match is over,** and no duel is played after one.
+## What's proved, and what's only tested
+`stet prove` checks the proofs, and `stet test --scripts` runs the tests. NOTES.md has the finer rules.
 
-These rules share three gaps, which are only tested:
-- **Joining the steps up.** Each step is proved, but not that the program passes every turn to your
-  chart, carries that chart into the next duel, numbers each duel rightly and scores it once, or gives
-  the right record to the replay and the search for near misses.
-- **What you see.** Drawing the chart, the marks and the replay isn't proved, nor is any of the text.
-- **That the game never crashes or hangs.** For example, pools and starting places are drawn at
-  random until they pass checks. It's proved that the checks are enough, but not that the search ends.
+### Ripples
+- **Proved:** A stroke makes one ripple, and a still or gliding fish makes none. It spreads three
+  cells a turn, unless a tag cuts the turn short. It's felt once, just when it has gone the shortest
+  water path from where the stroke began to the other fish's head.
+- **Only tested:** Its direction and strength are right, and so is the order of one turn's ripples,
+  which decides the one that's marked.
 
-## What's only tested
-- A ripple's direction and strength, and the order of the ripples in one turn, which decides the one
-  that's marked. These are compared with a separate model, in random duels.
-- How far each move goes, and that a fish hits rock, bumps or tags whenever it should. These are
-  compared with a separate model, for each pair of moves at close quarters.
-- That the same seed and moves give the same duel or match, and that a pool has 24 cells of rock.
-- That the computer's map doesn't rule out the truth, and that it hunts well. In random pools, it
-  has to tag a fish that stays in the best hiding place.
-- That in a later duel its map starts evenly spread over where you could be, and never gives a
-  chance to rock that it knows.
-- All that's typed and printed. In random duels, your picture is compared with the true pool, its
-  marks and the line that no cell fits with a separate model, the help's ranges with what you feel,
-  and the replay's paths and near misses with the true tracks. Until the duel, or the whole match,
-  is over, the program prints only the score, the verdicts and what comes from your own fish's
-  starting places and reports.
+### Swimming and feeling
+- **Proved:** No fish enters rock, jumps a cell or shares one with the other. A fish that tags wins,
+  or draws if both do. As a turn ends, each feels just what's in its move's range, and nothing behind
+  rock. The two also feel each other after a bump or a tag, and neither of those is made up. You're
+  given what your own fish felt, and each fish's chart gains just what it felt.
+- **Only tested:** Each move goes as far as it should, and hits rock, bumps or tags whenever it should.
+
+### The marks
+- **Proved:** They're just the cells that fit your last ripple by your chart, never on felt rock or
+  over 3 × T cells off, and feeling the other fish clears them. They can miss where the ripple began,
+  but not if your chart has all the rock and the ripple was reported rightly.
+- **Only tested:** A ripple's direction, strength and turn are reported rightly.
+
+### The computer
+- **Proved:** It steers only by its own place, its chart, random numbers and what its fish does and
+  feels. Its map never has the two fish sharing a cell. If it felt you in the turn just ended, your
+  tail is beside its head, and its tail isn't beside your head, it wins next turn whatever you do.
+- **Only tested:** It hunts well, even for a fish in the best hiding place. Its map starts evenly
+  spread, gives no chance to rock that it knows, and doesn't rule out the truth.
+
+### The pool
+- **Proved:** Whichever cell a head blocks, the rest of the water is connected, so no tail can hide.
+  With no fish in the way, no two cells of water are over 30 apart. A duel starts with no ripples, and
+  with the fish at rest in water, their heads at least 9 apart in columns plus rows.
+- **Only tested:** A pool has 24 cells of rock, and the same seed and moves give the same duel or match.
+
+### Replays and matches
+- **Proved:** The replay's record has each turn as it was played, with the computer's map and your
+  ripples that it had yet to feel. Every near miss in it is found, once and at its closest, and none
+  is made up. A near miss is a turn in which a fish comes within 2 cells of the other's tail, by
+  water, and doesn't tag.
+- **Proved:** A match keeps its pool, and a later duel's places depend only on that, the seed and the
+  duel's number. Each fish carries over just its chart, so your turn count, ripples and last sighting
+  are cleared. The score counts the recorded wins. The match ends just when a count reaches N or you
+  leave, and no duel is recorded after that. No replay starts before then, and no duel is played
+  after a replay.
+
+### Three gaps in all of these proofs
+- Each step is proved, but joining them up is only tested. That covers passing every turn to your
+  chart, carrying it into the next duel, numbering each duel and scoring it once, and giving the
+  right record to the replay and the search for near misses.
+- All that's typed and printed is only tested. That covers the pictures, their marks, the line that no
+  cell fits, the help and the replay, and that nothing printed in play gives away what you haven't felt.
+- That the game never crashes or hangs is only tested. For example, pools and starting places are
+  drawn at random until they pass checks, and it isn't proved that the search ends.
